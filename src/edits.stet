@@ -1,0 +1,21 @@
+// An edit to one document, and what it means for one edit to depend on another.
+
+pub type Document = Text  // A document's name.
+pub type Operator = Text
+
+// Edits are numbered across the whole store, in the order they were made.
+pub type Number = Int
+pub type Edits = Map<Number, Edit>
+
+pub data Edit {
+  author: Operator,
+  document: Document,
+  text: Text?,  // none deletes the document
+  reads: Set<Document>,
+}
+
+// Whether the order of the two edits matters, because one writes what the other reads or writes.
+// If so, the later one depends on the earlier.
+pub spec fn clash(one: Edit, other: Edit) -> Bool {
+  one.document == other.document or one.reads.has(other.document) or other.reads.has(one.document)
+}
