@@ -1,0 +1,72 @@
+// Finds how a transaction's edits depend on each other, and suggests the extra edits that a part
+// needs. This only advises: early_commit and the locks decide whether a split is valid.
+import ./edits { Document, Edits, Number, in_order }
+
+pub type Cause = read_its_text | overwrote_it | replaced_what_it_read
+
+// The later edit depends directly on the earlier one.
+pub data Link { later: Number, earlier: Number, document: Document, cause: Cause }
+
+// An edit that has to go with a part, and the link that ties it to the part or to another extra.
+pub data Extra { number: Number, link: Link }
+
+// Returns the direct dependencies, in order of their later edits. Every other dependency follows
+// from a chain of these, and leaving those out keeps the list as short as the edits' reads and
+// writes.
+pub fn links(edits: Edits) -> List<Link> {
+  var found = List<Link>()
+  var last_writer = Map<Document, Number>(), readers_since = Map<Document, List<Number>>()
+  for later in in_order(edits) {
+    change = edits[later]
+    for document in change.reads {
+      if last_writer.get(document) is some(earlier) {
+        found.push(Link { later, earlier, document, cause: :read_its_text })
+      }
+
+      if document != change.document { readers_since.get_or_insert(document, []).push(later) }
+    }
+
+    document = change.document
+    if last_writer.put(document, later) is some(earlier) and not change.reads.has(document) {
+      found.push(Link { later, earlier, document, cause: :overwrote_it })
+    }
+
+    for earlier in readers_since.swap_remove(document) else [] {
+      found.push(Link { later, earlier, document, cause: :replaced_what_it_read })
+    }
+  }
+
+  found
+}
+
+// Returns the fewest edits to add to `part` so that it can commit early.
+pub fn extras_to_commit(edits: Edits, part: Set<Number>) -> List<Extra> {
+  extras(edits, part, both_ways: false)
+}
+
+// Returns the fewest edits to add to `part` so that neither it nor the rest depends on the other.
+pub fn extras_to_split(edits: Edits, part: Set<Number>) -> List<Extra> {
+  extras(edits, part, both_ways: true)
+}
+
+fn extras(edits: Edits, part: Set<Number>, both_ways: Bool) -> List<Extra> {
+  var needs = Map<Number, List<Extra>>()
+  for link in links(edits) {
+    needs.get_or_insert(link.later, []).push(Extra { number: link.earlier, link })
+    if both_ways {
+      needs.get_or_insert(link.earlier, []).push(Extra { number: link.later, link })
+    }
+  }
+
+  var found = List<Extra>(), reached = copy part, to_visit = part.keys()
+  while to_visit.pop() is some(number) {
+    for extra in needs.swap_remove(number) else [] {
+      if reached.add(extra.number) {
+        to_visit.push(extra.number)
+        found.push(extra)
+      }
+    }
+  }
+
+  found.sorted_by(extra => extra.number)
+}

@@ -1,0 +1,57 @@
+import ./early_commit
+import ./samples { edits_of }
+
+test "each kind of dependency is found, with its document" {
+  expect links(edits_of(["isolation", "permit isolation", "isolation"])) == [
+    Link { later: 2, earlier: 1, document: "isolation", cause: :read_its_text },
+    Link { later: 3, earlier: 1, document: "isolation", cause: :overwrote_it },
+    Link { later: 3, earlier: 2, document: "isolation", cause: :replaced_what_it_read },
+  ]
+}
+
+test "a commit pulls in earlier edits, and a split later ones too" {
+  edits = edits_of(["isolation", "permit isolation", "log", "order permit"])
+  expect extras_to_commit(edits, Set.of([4])).map(extra => extra.number) == [1, 2]
+  expect extras_to_commit(edits, Set.of([1])).is_empty()
+  expect extras_to_split(edits, Set.of([1])).map(extra => extra.number) == [2, 4]
+  expect extras_to_split(edits, Set.of([3])).is_empty()
+}
+
+type Paper = permit | isolation | order | log | rules
+data Sketch { writes: Paper, reads: Paper?, also_reads: Paper?, is_chosen: Bool }
+type Sketches = List<Sketch> where it.size <= 7  // Every subset of them is tried.
+
+fn Sketch.text(self) -> Text {
+  "{@writes.name} {@reads?.name else ""} {@also_reads?.name else ""}"
+}
+
+fn is_valid(edits: Edits, part: Set<Number>, both_ways: Bool) -> Bool {
+  rest = Set.of(edits.keys()).difference(part)
+  early_commit.is_allowed(edits, part) and (not both_ways or early_commit.is_allowed(edits, rest))
+}
+
+fn subsets(numbers: [Number]) -> List<Set<Number>> {
+  var found: List<Set<Number>> = [Set()]
+  for number in numbers {
+    found.append(found.map(subset => subset.union(Set.of([number]))))
+  }
+
+  found
+}
+
+test "the extras are enough, and no valid part does without one" (
+  sketches: Sketches,
+  both_ways: Bool,
+) {
+  texts = sketches.map(sketch => sketch.text())
+  edits = edits_of(texts.map(text => text[..]))
+  part = Set.of(edits.keys().filter(number => sketches[number - 1].is_chosen))
+  suggested = extras(edits, part, both_ways).map(extra => extra.number)
+  whole = part.union(Set.of(suggested))
+
+  expect whole.size == part.size + suggested.size
+  expect is_valid(edits, whole, both_ways)
+  for other in subsets(edits.keys()) {
+    if other.has_all(part) and is_valid(edits, other, both_ways) { expect other.has_all(whole) }
+  }
+}
