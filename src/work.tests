@@ -1,0 +1,38 @@
+// Edit 1 writes the isolation, 2 writes the permit from it, and the rules are read for a third.
+fn permit_work() -> Work {
+  var work = Work()
+  work.add(1, "ann", "isolation", "breaker open")
+  work.note_read("isolation")
+  work.add(2, "ann", "permit", "draft")
+  work.note_read("rules")
+  work
+}
+
+test "a read belongs to the next edit only" {
+  var work = permit_work()
+  work.add(3, "ann", "permit", none)
+  expect work.edits.map((_, change) => change.reads.keys()) == [[], ["isolation"], ["rules"]]
+  expect work.latest("permit") == work.edits[3]
+  expect work.latest("rules") is none
+}
+
+test "each side of a division keeps the locks that it needs, and no others" {
+  (part, rest) = permit_work().divided(Set.of([1]))
+  expect part.locks.writes.keys() == ["isolation"] and part.locks.reads.is_empty()
+  expect rest.locks.writes.keys() == ["permit"]
+  expect rest.locks.reads.keys() == ["isolation", "rules"]
+}
+
+test "absorbing undoes a division" {
+  (part, rest) = permit_work().divided(Set.of([each(1, 2)]))
+  var whole = copy part
+  whole.absorb(rest)
+  expect whole == permit_work()
+}
+
+test "releasing reads keeps the locks that edits need" {
+  var work = permit_work()
+  work.note_read("isolation")
+  work.release_reads()
+  expect work.unused_reads.is_empty() and work.locks.reads.keys() == ["isolation"]
+}
