@@ -21,9 +21,9 @@ fn Work.of(take edits: Edits, take unused_reads: Set<Document>) -> Work {
   Work { edits, unused_reads, locks }
 }
 
-pub fn Work.note_read(edit self, document: Str) {
-  @locks.reads.add(document)
-  @unused_reads.add(document)
+pub fn Work.note_reads(edit self, documents: [Document]) {
+  @locks.reads.extend(documents)
+  @unused_reads.extend(documents)
 }
 
 // Forgets the reads that no edit has used, and gives up the locks that only they needed.

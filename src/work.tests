@@ -2,9 +2,9 @@
 fn permit_work() -> Work {
   var work = Work()
   work.add(1, "ann", "isolation", "breaker open")
-  work.note_read("isolation")
+  work.note_reads(["isolation"])
   work.add(2, "ann", "permit", "draft")
-  work.note_read("rules")
+  work.note_reads(["rules"])
   work
 }
 
@@ -32,7 +32,7 @@ test "absorbing undoes a division" {
 
 test "releasing reads keeps the locks that edits need" {
   var work = permit_work()
-  work.note_read("isolation")
+  work.note_reads(["isolation"])
   work.release_reads()
   expect work.unused_reads.is_empty() and work.locks.reads.keys() == ["isolation"]
 }
