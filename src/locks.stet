@@ -65,3 +65,10 @@ pub proof fn compatible_locks_keep_edits_apart(
   require covers(mine, my_edit), covers(theirs, their_edit), mine.is_compatible(theirs)
   claim not clash(my_edit, their_edit)
 }
+
+// Giving up locks never causes a conflict.
+pub proof fn fewer_stay_compatible(fewer: Locks, mine: Locks, theirs: Locks) {
+  claim if is_within(fewer, mine) and mine.is_compatible(theirs) {
+    fewer.is_compatible(theirs) and theirs.is_compatible(fewer)
+  }
+}

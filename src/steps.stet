@@ -1,5 +1,6 @@
 // What an operator can ask of the store, and the reasons that it can refuse.
-import ./edits { Document, Operator }
+import ./dependencies { Extra }
+import ./edits { Document, Number, Operator }
 
 pub type Name = Text  // An open transaction's name.
 
@@ -12,6 +13,8 @@ pub type Action =
   | release_reads
   | write(document: Document, text: Text?)
   | commit
+  | commit_part(part: Set<Number>)
+  | hand_over(to: Operator, committing: Set<Number>)
   | abort
 
 pub type Refusal =
@@ -19,3 +22,14 @@ pub type Refusal =
   | already_open(transaction: Name)
   | not_owner(transaction: Name, owner: Operator)
   | locked(document: Document, transaction: Name, owner: Operator)
+  | no_such_edit(transaction: Name, number: Number)
+  | needs_extras(extras: List<Extra>)
+
+// Whether the action commits this edit of its transaction.
+pub spec fn commits(action: Action, number: Number) -> Bool {
+  match action {
+    :commit => true
+    :commit_part(part) | :hand_over(_, part) => part.has(number)
+    else => false
+  }
+}

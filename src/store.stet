@@ -1,6 +1,9 @@
 // The committed documents and the open transactions. `apply` is the only way to change them.
-import ./edits { Document, Edits, Number, Operator, in_order }
-import ./steps { Name, Refusal, Step }
+import ./dependencies
+import ./early_commit
+import ./edits { Document, Edit, Edits, Number, Operator, clash, in_order, is_self_contained }
+import ./locks { fewer_stay_compatible }
+import ./steps { Name, Refusal, Step, commits }
 import ./work { Work }
 
 pub data Transaction { owner: Operator, work: Work }
@@ -27,6 +30,17 @@ pub type Store {
     }
   }
 
+// No edit depends on one in another open transaction, so each can commit or abort by itself.
+pub proof fn transactions_are_independent(store: Store) {
+  claim every name, one in store.open {
+    every other_name, other in store.open {
+      every _, mine in one.work.edits {
+        every _, theirs in other.work.edits { name == other_name or not clash(mine, theirs) }
+      }
+    }
+  }
+}
+
 pub fn Store.new() -> Store { Store { documents: Map(), open: Map(), last_number: 0 } }
 
 // Returns a document as a transaction sees it, which includes that transaction's own edits.
@@ -47,6 +61,27 @@ pub fn Store.apply(edit self, step: Step) {
     before.owner == step.operator or identical(@open.get(name), before)
   }
 
+  // What's committed depends on nothing that's left in its transaction. For the other transactions,
+  // see `transactions_are_independent`.
+  claim if succeeds
+      and (old @open).get(step.transaction) is some(before)
+      and @open.get(step.transaction) is some(after) {
+    every number, committed in before.work.edits {
+      every earlier, left in after.work.edits {
+        if commits(step.action, number) and earlier <= number { not clash(committed, left) }
+      }
+    }
+  }
+
+  // A handover gives the new owner every edit that it doesn't commit.
+  claim if succeeds and step.action is :hand_over(to, committing) {
+    @open.get(step.transaction) is some(after)
+      and after.owner == to
+      and every number, change in (old @open)[step.transaction].work.edits {
+        committing.has(number) or identical(after.work.edits.get(number), change)
+      }
+  }
+
   name = step.transaction
   if step.action is not :begin { @check_owner(name, step.operator) }
   match step.action {
@@ -55,6 +90,11 @@ pub fn Store.apply(edit self, step: Step) {
     :release_reads => @open[name].work.release_reads()
     :write(document, text) => @write(name, document, text)
     :commit => @commit(name)
+    :commit_part(part) => @commit_part(name, part)
+    :hand_over(to, committing) => {
+      @commit_part(name, committing)
+      @open[name].owner = to
+    }
     :abort => @open.swap_remove(name)
   }
 }
@@ -98,8 +138,64 @@ fn Store.commit(edit self, name: Str) {
   @open.swap_remove(name)
 }
 
+fn Store.check_part(self, name: Str, part: Set<Number>) {
+  for number in part {
+    if not @open[name].work.edits.has(number) { fail Refusal.no_such_edit(name, number) }
+  }
+}
+
+fn Store.commit_part(edit self, name: Str, part: Set<Number>) {
+  require @open.has(name)
+
+  // A part is refused only if it names an edit that isn't there, or does depend on the rest.
+  spec before = (old @open)[name].work.edits
+  claim succeeds
+    == (is_self_contained(before, part) and every number in part { before.has(number) })
+
+  @check_part(name, part)
+  work = @open[name].work
+  if not early_commit.is_allowed(work.edits, part) {
+    fail Refusal.needs_extras(dependencies.extras_to_commit(work.edits, part))
+  }
+
+  (finished, rest) = work.divided(part)
+  prove every other_name, other in @open {
+    other_name == name
+      or (rest.locks.is_compatible(other.work.locks) and other.work.locks.is_compatible(rest.locks))
+  } by {
+    fewer_stay_compatible(rest.locks, work.locks, other.work.locks)
+  }
+
+  publish(edit @documents, finished.edits)
+  @open[name].work = rest
+}
+
 fn publish(edit documents: Map<Document, Text>, edits: Edits) {
-  for number in in_order(edits) {
+  // Each document gets the text of its newest edit, and the others are left alone.
+  claim every number, change in edits {
+    documents.get(change.document) == change.text
+      or any later, other in edits { later > number and other.document == change.document }
+  }
+
+  claim every document: Document {
+    documents.get(document) == (old documents).get(document)
+      or any _, change in edits { change.document == document }
+  }
+
+  numbers = in_order(edits)
+  for at, number in numbers {
+    invariant every i in 0..at {
+      documents.get(edits[numbers[i]].document) == edits[numbers[i]].text
+        or any later, other in edits {
+          later > numbers[i] and other.document == edits[numbers[i]].document
+        }
+    }
+
+    invariant every document: Document {
+      documents.get(document) == (old documents).get(document)
+        or any _, other in edits { other.document == document }
+    }
+
     change = edits[number]
     if change.text is some(text) {
       documents[change.document] = text

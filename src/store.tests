@@ -41,3 +41,31 @@ test "a transaction is its owner's alone" {
   expect store.act("bob", "pump", :abort) fails :not_owner("pump", "ann")
   expect store.act("bob", "pump", :begin) fails :already_open("pump")
 }
+
+test "a handover commits the finished part, and passes on the rest with its locks" {
+  var store = day_shift()
+  store.act("ann", "pump", :hand_over("cy", Set.of([1, 3])))
+  expect store.documents.keys() == ["isolation", "order"]
+  expect store.open["pump"].work.edits.keys() == [2]
+  expect store.act("ann", "pump", :commit) fails :not_owner("pump", "cy")
+
+  // The permit read the isolation, so that can be read now, but still can't be changed.
+  store.act("bob", "fan", :read(["isolation"]))
+  expect store.act("bob", "fan", :write("isolation", none)) fails :locked("isolation", "pump", "cy")
+  expect store.act("bob", "fan", :read(["permit"])) fails :locked("permit", "pump", "cy")
+  store.act("bob", "fan", :write("order", "two seals"))
+}
+
+test "a part that depends on the rest isn't committed" {
+  var store = day_shift()
+  action: Action = each(:commit_part(Set.of([2])), :hand_over("cy", Set.of([2])))
+  expect store.act("ann", "pump", action) fails :needs_extras([
+    dependencies.Extra { number: 1, .. },
+  ])
+  expect store == day_shift()
+}
+
+test "a part can't name another transaction's edit" {
+  var store = day_shift()
+  expect store.act("bob", "fan", :commit_part(Set.of([3]))) fails :no_such_edit("fan", 3)
+}
