@@ -15,6 +15,8 @@ pub type Action =
   | commit
   | commit_part(part: Set<Number>)
   | hand_over(to: Operator, committing: Set<Number>)
+  | split(part: Set<Number>, into: Name, owner: Operator)
+  | join(other: Name)
   | abort
 
 pub type Refusal =
@@ -24,6 +26,8 @@ pub type Refusal =
   | locked(document: Document, transaction: Name, owner: Operator)
   | no_such_edit(transaction: Name, number: Number)
   | needs_extras(extras: List<Extra>)
+  | unused_read(transaction: Name, document: Document)
+  | joins_itself
 
 // Whether the action commits this edit of its transaction.
 pub spec fn commits(action: Action, number: Number) -> Bool {

@@ -2,7 +2,7 @@
 import ./dependencies
 import ./early_commit
 import ./edits { Document, Edit, Edits, Number, Operator, clash, in_order, is_self_contained }
-import ./locks { fewer_stay_compatible }
+import ./locks { Locks, fewer_stay_compatible, is_within }
 import ./steps { Name, Refusal, Step, commits }
 import ./work { Work }
 
@@ -41,6 +41,17 @@ pub proof fn transactions_are_independent(store: Store) {
   }
 }
 
+// Any share of a transaction's locks conflicts with no other transaction.
+proof fn may_hold_fewer(store: Store, name: Str, fewer: Locks) {
+  require store.open.get(name) is some(holder) and is_within(fewer, holder.work.locks)
+  claim every other_name, other in store.open {
+    other_name == name
+      or (fewer.is_compatible(other.work.locks) and other.work.locks.is_compatible(fewer))
+  } by {
+    fewer_stay_compatible(fewer, store.open[name].work.locks, other.work.locks)
+  }
+}
+
 pub fn Store.new() -> Store { Store { documents: Map(), open: Map(), last_number: 0 } }
 
 // Returns a document as a transaction sees it, which includes that transaction's own edits.
@@ -73,6 +84,14 @@ pub fn Store.apply(edit self, step: Step) {
     }
   }
 
+  // An edit stays open, and unchanged, until its own transaction commits it or aborts.
+  claim every name, before in old @open {
+    every number, change in before.work.edits {
+      (name == step.transaction and (commits(step.action, number) or step.action is :abort))
+        or any _, after in @open { identical(after.work.edits.get(number), change) }
+    }
+  }
+
   // A handover gives the new owner every edit that it doesn't commit.
   claim if succeeds and step.action is :hand_over(to, committing) {
     @open.get(step.transaction) is some(after)
@@ -94,6 +113,11 @@ pub fn Store.apply(edit self, step: Step) {
     :hand_over(to, committing) => {
       @commit_part(name, committing)
       @open[name].owner = to
+    }
+    :split(part, into, owner) => @split(name, part, into, owner)
+    :join(other) => {
+      @check_owner(other, step.operator)
+      @join(name, other)
     }
     :abort => @open.swap_remove(name)
   }
@@ -159,15 +183,42 @@ fn Store.commit_part(edit self, name: Str, part: Set<Number>) {
   }
 
   (finished, rest) = work.divided(part)
-  prove every other_name, other in @open {
-    other_name == name
-      or (rest.locks.is_compatible(other.work.locks) and other.work.locks.is_compatible(rest.locks))
-  } by {
-    fewer_stay_compatible(rest.locks, work.locks, other.work.locks)
-  }
-
+  proof may_hold_fewer(self, name, rest.locks)
   publish(edit @documents, finished.edits)
   @open[name].work = rest
+}
+
+fn Store.split(edit self, name: Str, part: Set<Number>, into: Str, owner: Str) {
+  if @open.has(into) { fail Refusal.already_open(into) }
+  @check_part(name, part)
+  work = @open[name].work
+  (moved, rest) = work.divided(part)
+  if not moved.locks.is_compatible(rest.locks) { fail split_refusal(name, work, part) }
+
+  proof may_hold_fewer(self, name, moved.locks)
+  proof may_hold_fewer(self, name, rest.locks)
+  proof fewer_stay_compatible(moved.locks, moved.locks, rest.locks)
+  @open[name].work = rest
+  @open[into] = Transaction { owner, work: moved }
+}
+
+// Says why the locks of a part conflict with those of the rest. An unused read comes first, since
+// the extras wouldn't be enough while it's there.
+fn split_refusal(name: Str, work: Work, part: Set<Number>) -> Refusal {
+  extras = dependencies.extras_to_split(work.edits, part)
+  for number in part.keys() + extras.map(extra => extra.number) {
+    document = work.edits[number].document
+    if work.unused_reads.has(document) { return :unused_read(name, document) }
+  }
+
+  :needs_extras(extras)
+}
+
+fn Store.join(edit self, name: Str, other_name: Str) {
+  if name == other_name { fail Refusal.joins_itself }
+  other = @open[other_name]
+  @open[name].work.absorb(other.work)
+  @open.swap_remove(other_name)
 }
 
 fn publish(edit documents: Map<Document, Text>, edits: Edits) {

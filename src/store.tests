@@ -69,3 +69,39 @@ test "a part can't name another transaction's edit" {
   var store = day_shift()
   expect store.act("bob", "fan", :commit_part(Set.of([3]))) fails :no_such_edit("fan", 3)
 }
+
+test "a split gives an independent part to another owner, still locked" {
+  var store = day_shift()
+  store.act("ann", "pump", :split(Set.of([3]), "seal", "cy"))
+  store.act("ann", "pump", :abort)
+  expect store.act("bob", "fan", :read(["order"])) fails :locked("order", "seal", "cy")
+  store.act("cy", "seal", :commit)
+  expect store.documents.keys() == ["order"]
+}
+
+test "a split can't part edits of which either depends on the other" {
+  var store = day_shift()
+  expect store.act("ann", "pump", :split(Set.of([each(1, 2)]), "half", "cy")) fails :needs_extras([
+    _,
+  ])
+  expect store.act("ann", "pump", :split(Set.of([3]), "fan", "cy")) fails :already_open("fan")
+}
+
+test "a split can't take away what was read for the next edit" {
+  var store = day_shift()
+  split: Action = :split(Set.of([3]), "seal", "cy")
+  store.act("ann", "pump", :read(["order"]))
+  expect store.act("ann", "pump", split) fails :unused_read("pump", "order")
+  store.act("ann", "pump", :release_reads)
+  store.act("ann", "pump", split)
+}
+
+test "only the owner of both transactions joins them, and their locks go along" {
+  var store = day_shift()
+  expect store.act("bob", "fan", :join("pump")) fails :not_owner("pump", "ann")
+  expect store.act("bob", "fan", :join("fan")) fails :joins_itself
+  store.act("ann", "pump", :hand_over("bob", Set()))
+  store.act("bob", "fan", :join("pump"))
+  store.act("ann", "pump", :begin)
+  expect store.act("ann", "pump", :write("rules", none)) fails :locked("rules", "fan", "bob")
+}
