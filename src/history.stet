@@ -1,0 +1,41 @@
+// How each open transaction came to be: who began, split, joined, handed over or partly committed
+// it.
+import ./edits { Document, Number }
+import ./steps { Name, Step }
+
+pub data ChosenEdit { number: Number, document: Document }
+
+// `serial` orders events, since the clock may be set back. `chosen` describes the edits that the
+// step picked out, which may have been committed since.
+pub data Event { serial: Int, step: Step, chosen: List<ChosenEdit> }
+
+pub type History { events: Map<Name, List<Event>>, last_serial: Int }
+
+pub fn History.new() -> History { History { events: Map(), last_serial: 0 } }
+
+// Returns an open transaction's events, oldest first.
+pub fn History.events_of(self, name: Str) -> [Event] { @events[name] }
+
+// Notes a step that the store has accepted.
+pub fn History.record(edit self, step: Step, take chosen: List<ChosenEdit>) {
+  @last_serial += 1
+  name = step.transaction
+  event = Event { serial: @last_serial, step, chosen }
+  match step.action {
+    :read(_) | :release_reads | :write(_, _) => {}  // The edits themselves show these.
+    :begin => @events[name] = [event]
+    :commit_part(_) | :hand_over(_, _) => @events[name].push(event)
+    :split(_, into, _) => {
+      @events[name].push(event)
+      @events[into] = @events[name]
+    }
+    :join(other) => {
+      // The two share the events from before a split.
+      var merged = (@events[name] + @events[other] + [event]).sorted_by(each => each.serial)
+      merged.dedup_by(each => each.serial)
+      @events[name] = merged
+      @events.swap_remove(other)
+    }
+    :commit | :abort => @events.swap_remove(name)
+  }
+}
