@@ -1,0 +1,53 @@
+import ./steps { Action, Step }
+
+fn State.act(edit self, hour: Int, operator: Str, action: Action) {
+  @apply(Step { operator, transaction: "pump", action, at: Moment.epoch() + 1h * hour })
+}
+
+expect lines(State()) == ["HANDOVER SHEET", "", "No work is open."]
+
+test "the sheet lists owners, edits, locks and history" {
+  var state = State()
+  state.act(6, "ann", :begin)
+  state.act(7, "ann", :write("isolation", "breaker open"))
+  state.act(8, "ann", :read(["isolation"]))
+  state.act(8, "ann", :write("permit", "draft\nunsigned"))
+  state.act(14, "ann", :hand_over("cy", Set.of([1])))
+  state.act(15, "cy", :write("permit", none))
+  state.act(15, "cy", :write("order", "new seal"))
+  state.act(16, "cy", :split(Set.of([4]), "seal", "bob"))
+  state.act(17, "cy", :read(["rules"]))
+  expect lines(state).join("\n") == """
+    HANDOVER SHEET
+
+    Owner  Transaction  Open edits
+    bob    seal         1
+    cy     pump         2
+
+    seal, owned by bob
+      Edits
+        @4 by cy: set order "new seal"
+      Locks
+        write  order
+      History
+        1970-01-01 06:00 UTC  ann began pump
+        1970-01-01 14:00 UTC  ann committed @1 (isolation) and handed pump to cy
+        1970-01-01 16:00 UTC  cy split @4 (order) from pump into seal for bob
+
+    pump, owned by cy
+      Edits
+        @2 by ann: set permit "draft\\nunsigned"
+          read isolation
+        @3 by cy: delete permit
+          depends on @2
+        read for the next edit: rules
+      Locks
+        write  permit
+        read   isolation
+        read   rules
+      History
+        1970-01-01 06:00 UTC  ann began pump
+        1970-01-01 14:00 UTC  ann committed @1 (isolation) and handed pump to cy
+        1970-01-01 16:00 UTC  cy split @4 (order) from pump into seal for bob
+    """
+}

@@ -1,0 +1,46 @@
+// The phrases that replies and the handover sheet share.
+import json
+import printf
+import ./dependencies { Link }
+import ./edits { Edit, Number }
+import ./steps { Refusal }
+
+pub fn numbers(edits: [Number]) -> Text {
+  if edits.is_empty() { "no edits" } else { edits.sorted().map(number => "@{number}").join(" ") }
+}
+
+// Keeps a document's text on one line, so that it can't pass for a line of the sheet.
+pub fn quoted(text: Str) -> Text { printf.replace_control_chars(json.quote(text)) }
+
+pub fn change(made: Edit) -> Text {
+  if made.text is some(text) {
+    "set {made.document} {quoted(text)}"
+  } else {
+    "delete {made.document}"
+  }
+}
+
+pub fn dependency(link: Link) -> Text {
+  match link.cause {
+    :read_its_text => "@{link.later} read {link.document} as @{link.earlier} left it"
+    :overwrote_it => "@{link.later} changed {link.document} after @{link.earlier} changed it"
+    :replaced_what_it_read => "@{link.later} changed {link.document} after @{link.earlier} read it"
+  }
+}
+
+pub fn refusal(reason: Refusal) -> Text {
+  match reason {
+    :not_open(name) => "no transaction called {name} is open"
+    :already_open(name) => "a transaction called {name} is already open"
+    :not_owner(name, owner) => "{name} belongs to {owner}"
+    :locked(document, name, owner) => "{document} is locked by {name}, which belongs to {owner}"
+    :no_such_edit(name, number) => "{name} has no edit @{number}"
+    :needs_extras(extras) => {
+      reasons = extras.map(extra => "\n  {dependency(extra.link)}").join("")
+      "{numbers(extras.map(extra => extra.number))} must go with this part{reasons}"
+    }
+    :unused_read(name, document) =>
+      "{name} has read {document} for its next edit, so make that edit or release the read first"
+    :joins_itself => "a transaction can't be joined to itself"
+  }
+}
