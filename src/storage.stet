@@ -1,0 +1,61 @@
+// Keeps the state in a folder, as a write-ahead log of the steps that were accepted.
+//
+// Each step is a single record. So a handover's commit, its new owner and its locks reach the disk
+// together or not at all, and recovery has nothing to undo.
+import bytes { Bytes }
+import error
+import io
+import server/wal
+import ./state { State }
+import ./steps { Step }
+
+const log_name = "steps"
+
+type Record = step(Step)
+
+Record is Bytes { is_saved = true }
+
+// An open store. Other runs wait until it's dropped.
+pub unique type Storage { pub readonly state: State, log: wal.BlockingLog, lock: io.Lock }
+
+// Opens the store in `folder`, and makes an empty one if there's none.
+pub fn create(folder: Path) -> Storage {
+  io.make_folders(folder)
+  recover(folder)
+}
+
+// Fails if there's no store, so that a mistyped folder can't pass for one with no open work.
+pub fn open(folder: Path) -> Storage {
+  if not io.exists("{folder}/{log_name}.0") and not io.exists("{folder}/{log_name}.1") {
+    fail error.other("there's no store in that folder, and `init` makes one")
+  }
+
+  recover(folder)
+}
+
+fn recover(folder: Path) -> Storage {
+  lock = io.lock("{folder}/")
+  var state = State()
+  log = wal.open_blocking(folder, log_name, record => replay(edit state, record))
+  Storage { state, log, lock }
+}
+
+fn replay(edit state: State, encoded: [u8]) -> Bool {
+  record = bytes.try_decode<Record>(encoded) else return false
+  match record {
+    :step(step) => state.apply(step) catch _ { return false }
+  }
+
+  true
+}
+
+// Returns once the step is on disk. After any failure but a Refusal the state is ahead of the disk,
+// so the run has to end.
+pub fn Storage.apply(edit self, step: Step) {
+  claim if succeeds { wal.BlockingLog.append returned _ }
+  claim wal.BlockingLog.append.calls.size <= 1
+  claim before wal.BlockingLog.append(_, _) { State.apply returned _ }
+
+  @state.apply(step)
+  @log.append(bytes.encode(Record.step(step)))
+}
