@@ -27,7 +27,7 @@ pub fn History.record(edit self, step: Step, take chosen: List<ChosenEdit>) {
     :commit_part(_) | :hand_over(_, _) => @events[name].push(event)
     :split(_, into, _) => {
       @events[name].push(event)
-      @events[into] = @events[name]
+      @events[into] = copy @events[name]
     }
     :join(other) => {
       // The two share the events from before a split.

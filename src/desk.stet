@@ -1,0 +1,80 @@
+// Carries out one command on an open store, and words the reply.
+import ./commands { Command }
+import ./edits { Document, Operator }
+import ./sheet
+import ./steps { Action, Refusal, Step }
+import ./storage { Storage }
+import ./store { Store }
+import ./wording
+import ./work { Work }
+
+pub type Problem = no_operator | no_document(document: Document)
+
+pub fn Problem.message(self) -> Text {
+  match self {
+    :no_operator => "this command needs an operator, as in --as ann"
+    :no_document(document) => "no document called {document} has been committed"
+  }
+}
+
+// Returns the lines of the reply. Any change is on disk by then.
+pub fn execute(edit storage: Storage, operator: Operator?, command: Command) -> List<Text> {
+  match command {
+    :init => ["the store is ready"]
+    :begin(name) => {
+      act(edit storage, operator, name, :begin)
+      ["{name}: begun"]
+    }
+    :read(name, documents) => {
+      act(edit storage, operator, name, :read(documents.map(document => "{document}")))
+      documents.map(document => match storage.state.store.text_seen_by(name, document) {
+        some(text) => "{name}: {document} is {wording.quoted(text)}"
+        none => "{name}: {document} doesn't exist"
+      })
+    }
+    :release(name) => {
+      act(edit storage, operator, name, :release_reads)
+      ["{name}: released its unused reads"]
+    }
+    :set(name, document, text) => [write(edit storage, operator, name, document, text)]
+    :delete(name, document) => [write(edit storage, operator, name, document, none)]
+    :commit(name) => ["{name}: committed {close(edit storage, operator, name, :commit)} and closed"]
+    :abort(name) => ["{name}: dropped {close(edit storage, operator, name, :abort)} and closed"]
+    :get(document) => [
+      storage.state.store.documents.get(document) else fail Problem.no_document(document),
+    ]
+    :list => storage.state.store.documents
+      .map((document, text) => "{document} {wording.quoted(text)}")
+      .sorted()
+    :sheet => sheet.lines(storage.state)
+  }
+}
+
+fn act(edit storage: Storage, acting: Operator?, transaction: Str, take action: Action) {
+  operator = acting else fail Problem.no_operator
+  storage.apply(Step { operator, transaction, action, at: Clock.now() })
+}
+
+fn work_of(store: Store, name: Str) -> read Work {
+  transaction = store.open.get(name) else fail Refusal.not_open(name)
+  transaction.work
+}
+
+fn write(
+  edit storage: Storage,
+  operator: Operator?,
+  name: Str,
+  document: Str,
+  text: Text?,
+) -> Text {
+  act(edit storage, operator, name, :write(document, text))
+  store = storage.state.store
+  "{name}: @{store.last_number} {wording.change(work_of(store, name).edits[store.last_number])}"
+}
+
+// Ends a transaction, and lists the edits that it had.
+fn close(edit storage: Storage, operator: Operator?, name: Str, take action: Action) -> Text {
+  numbers = work_of(storage.state.store, name).edits.keys()
+  act(edit storage, operator, name, action)
+  wording.numbers(numbers)
+}
