@@ -1,6 +1,7 @@
 // The commands that operators type. The comments beside them are the help.
 import cli
 import system
+import ./edits { Document, Number }
 
 pub type Command =
   | init  // make an empty store
@@ -10,12 +11,57 @@ pub type Command =
   | set(transaction: Word, document: Word, text: Contents)  // an edit that writes a document
   | delete(transaction: Word, document: Word)  // an edit that deletes one
   | commit(transaction: Word)  // commit every edit, and close the transaction
+  | commit_part(transaction: Word, edits: Choices, CommitPart)  // commit some edits early
+  | hand_over(transaction: Word, HandOver)  // commit some edits, and give away the rest
+  | split(transaction: Word, edits: Choices, Split)  // move some edits to a new transaction
+  | join(transaction: Word, other: Word)  // move all of the other's work into the transaction
   | abort(transaction: Word)  // drop every open edit, and close the transaction
   | get(document: Word)  // print a committed document
   | list  // print all the committed documents
   | sheet  // print the handover sheet
 
+pub data CommitPart {
+  with_extras: Bool,  // add the edits that must go with these
+}
+
+pub data HandOver {
+  to: Word,              // the new owner
+  commit: List<Choice>,  // an edit to commit, as @3, or a document for all the edits to it
+  with_extras: Bool,     // add the edits that must go with these
+}
+
+pub data Split {
+  into: Word,         // the new transaction's name
+  to: Word?,          // its owner, if that's someone else
+  with_extras: Bool,  // add the edits that must go with these
+}
+
 pub Command is cli.Cli
+pub HandOver is cli.Cli { to as "--to OPERATOR", commit as "--commit EDIT" }
+pub Split is cli.Cli { into as "--into NAME", to as "--to OPERATOR" }
+
+// "@3" chooses one edit, and a document's name all of the transaction's edits to it.
+pub type Choice = number(Number) | document(Document)
+pub type Choices = List<Choice> where it.size > 0
+
+pub Choice is Shown {
+  fn text(self) -> Text {
+    match self {
+      :number(number) => "@{number}"
+      :document(document) => document
+    }
+  }
+}
+
+pub Choice is FromText {
+  misfit = "has to be an edit, such as @3, or a document"
+
+  fn read(text: Str) -> Choice? {
+    if is_word(text) { return :document(text) }
+    digits = try text.strip_prefix("@")
+    :number(try Int.of(try digits.parse_digits(10)))
+  }
+}
 
 // The name of an operator, a transaction or a document.
 pub type Word = Text where is_word(it), "has to be one word that doesn't begin with @"

@@ -39,21 +39,16 @@ pub fn links(edits: Edits) -> List<Link> {
   found
 }
 
-// Returns the fewest edits to add to `part` so that it can commit early.
-pub fn extras_to_commit(edits: Edits, part: Set<Number>) -> List<Extra> {
-  extras(edits, part, both_ways: false)
-}
+// A part that commits early can't depend on the rest. If it's split off and stays open, the rest
+// can't depend on it either.
+pub type Purpose = commit | split
 
-// Returns the fewest edits to add to `part` so that neither it nor the rest depends on the other.
-pub fn extras_to_split(edits: Edits, part: Set<Number>) -> List<Extra> {
-  extras(edits, part, both_ways: true)
-}
-
-fn extras(edits: Edits, part: Set<Number>, both_ways: Bool) -> List<Extra> {
+// Returns the fewest edits to add to `part` to make it valid.
+pub fn extras(edits: Edits, part: Set<Number>, purpose: Purpose) -> List<Extra> {
   var needs = Map<Number, List<Extra>>()
   for link in links(edits) {
     needs.get_or_insert(link.later, []).push(Extra { number: link.earlier, link })
-    if both_ways {
+    if purpose is :split {
       needs.get_or_insert(link.earlier, []).push(Extra { number: link.later, link })
     }
   }

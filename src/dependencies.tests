@@ -11,10 +11,10 @@ test "each kind of dependency is found, with its document" {
 
 test "a commit pulls in earlier edits, and a split later ones too" {
   edits = edits_of(["isolation", "permit isolation", "log", "order permit"])
-  expect extras_to_commit(edits, Set.of([4])).map(extra => extra.number) == [1, 2]
-  expect extras_to_commit(edits, Set.of([1])).is_empty()
-  expect extras_to_split(edits, Set.of([1])).map(extra => extra.number) == [2, 4]
-  expect extras_to_split(edits, Set.of([3])).is_empty()
+  expect extras(edits, Set.of([4]), :commit).map(extra => extra.number) == [1, 2]
+  expect extras(edits, Set.of([1]), :commit).is_empty()
+  expect extras(edits, Set.of([1]), :split).map(extra => extra.number) == [2, 4]
+  expect extras(edits, Set.of([3]), :split).is_empty()
 }
 
 type Paper = permit | isolation | order | log | rules
@@ -25,9 +25,10 @@ fn Sketch.text(self) -> Text {
   "{@writes.name} {@reads?.name else ""} {@also_reads?.name else ""}"
 }
 
-fn is_valid(edits: Edits, part: Set<Number>, both_ways: Bool) -> Bool {
+fn is_valid(edits: Edits, part: Set<Number>, purpose: Purpose) -> Bool {
   rest = Set.of(edits.keys()).difference(part)
-  early_commit.is_allowed(edits, part) and (not both_ways or early_commit.is_allowed(edits, rest))
+  early_commit.is_allowed(edits, part)
+    and (purpose is :commit or early_commit.is_allowed(edits, rest))
 }
 
 fn subsets(numbers: [Number]) -> List<Set<Number>> {
@@ -41,17 +42,17 @@ fn subsets(numbers: [Number]) -> List<Set<Number>> {
 
 test "the extras are enough, and no valid part does without one" (
   sketches: Sketches,
-  both_ways: Bool,
+  purpose: Purpose,
 ) {
   texts = sketches.map(sketch => sketch.text())
   edits = edits_of(texts.map(text => text[..]))
   part = Set.of(edits.keys().filter(number => sketches[number - 1].is_chosen))
-  suggested = extras(edits, part, both_ways).map(extra => extra.number)
+  suggested = extras(edits, part, purpose).map(extra => extra.number)
   whole = part.union(Set.of(suggested))
 
   expect whole.size == part.size + suggested.size
-  expect is_valid(edits, whole, both_ways)
+  expect is_valid(edits, whole, purpose)
   for other in subsets(edits.keys()) {
-    if other.has_all(part) and is_valid(edits, other, both_ways) { expect other.has_all(whole) }
+    if other.has_all(part) and is_valid(edits, other, purpose) { expect other.has_all(whole) }
   }
 }

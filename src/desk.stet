@@ -1,6 +1,7 @@
 // Carries out one command on an open store, and words the reply.
-import ./commands { Command }
-import ./edits { Document, Operator }
+import ./commands { Choice, Command }
+import ./dependencies
+import ./edits { Document, Number, Operator }
 import ./sheet
 import ./steps { Action, Refusal, Step }
 import ./storage { Storage }
@@ -8,12 +9,16 @@ import ./store { Store }
 import ./wording
 import ./work { Work }
 
-pub type Problem = no_operator | no_document(document: Document)
+pub type Problem =
+  | no_operator
+  | no_document(document: Document)
+  | not_edited(transaction: Text, document: Document)
 
 pub fn Problem.message(self) -> Text {
   match self {
     :no_operator => "this command needs an operator, as in --as ann"
     :no_document(document) => "no document called {document} has been committed"
+    :not_edited(name, document) => "{name} has no edit to {document}"
   }
 }
 
@@ -39,6 +44,26 @@ pub fn execute(edit storage: Storage, operator: Operator?, command: Command) -> 
     :set(name, document, text) => [write(edit storage, operator, name, document, text)]
     :delete(name, document) => [write(edit storage, operator, name, document, none)]
     :commit(name) => ["{name}: committed {close(edit storage, operator, name, :commit)} and closed"]
+    :commit_part(name, choices, options) => {
+      part = choose(storage.state.store, name, choices, :commit, options.with_extras)
+      act(edit storage, operator, name, :commit_part(part))
+      ["{name}: committed {wording.numbers(part.keys())}", holding(storage.state.store, name)]
+    }
+    :hand_over(name, options) => {
+      part = choose(storage.state.store, name, options.commit, :commit, options.with_extras)
+      act(edit storage, operator, name, :hand_over(options.to, part))
+      ["{name}: committed {wording.numbers(part.keys())}", holding(storage.state.store, name)]
+    }
+    :split(name, choices, options) => {
+      owner = options.to else operator else fail Problem.no_operator
+      part = choose(storage.state.store, name, choices, :split, options.with_extras)
+      act(edit storage, operator, name, :split(part, options.into, owner))
+      [holding(storage.state.store, options.into), holding(storage.state.store, name)]
+    }
+    :join(name, other) => {
+      act(edit storage, operator, name, :join(other))
+      [holding(storage.state.store, name)]
+    }
     :abort(name) => ["{name}: dropped {close(edit storage, operator, name, :abort)} and closed"]
     :get(document) => [
       storage.state.store.documents.get(document) else fail Problem.no_document(document),
@@ -77,4 +102,34 @@ fn close(edit storage: Storage, operator: Operator?, name: Str, take action: Act
   numbers = work_of(storage.state.store, name).edits.keys()
   act(edit storage, operator, name, action)
   wording.numbers(numbers)
+}
+
+fn choose(
+  store: Store,
+  name: Str,
+  choices: [Choice],
+  purpose: dependencies.Purpose,
+  with_extras: Bool,
+) -> Set<Number> {
+  edits = work_of(store, name).edits
+  by_document = edits.keys().group_by(number => edits[number].document)
+  var part = Set<Number>()
+  for choice in choices {
+    match choice {
+      :number(number) => part.add(number)
+      :document(document) =>
+        part.extend(by_document.get(document) else fail Problem.not_edited(name, document))
+    }
+  }
+
+  if with_extras {
+    part.extend(dependencies.extras(edits, part, purpose).map(extra => extra.number))
+  }
+
+  part
+}
+
+fn holding(store: Store, name: Str) -> Text {
+  transaction = store.open[name]
+  "{name}: {transaction.owner} holds {wording.numbers(transaction.work.edits.keys())}"
 }

@@ -63,3 +63,40 @@ test "a wrong command exits with 2, and a missing store with 3" with scenarios {
     }
   })
 }
+
+test "a handover is refused with a suggestion, which can be taken" with scenarios {
+  with_day_shift(() => {
+    hand_over = "--as ann hand-over pump --to bob --commit permit"
+    expect run_command("plant {hand_over}")
+      == refused("@1 must go with this part\n  @2 read isolation as @1 left it")
+    expect reply("{hand_over} --with-extras") == "pump: committed @1 @2\npump: bob holds @3"
+    expect reply("--as bob commit-part pump @3") == "pump: committed @3\npump: bob holds no edits"
+    expect reply("list").lines().size == 3
+  })
+}
+
+test "work is split off and joined again" with scenarios {
+  with_day_shift(() => {
+    expect run_command("plant --as ann split pump @1 --into safety")
+      == refused("@2 must go with this part\n  @2 read isolation as @1 left it")
+    expect reply("--as ann split pump @1 --into safety --with-extras")
+      == "safety: ann holds @1 @2\npump: ann holds @3"
+    expect reply("--as ann join pump safety") == "pump: ann holds @1 @2 @3"
+    expect reply("--as ann split pump order --into seal --to cy")
+      == "seal: cy holds @3\npump: ann holds @1 @2"
+  })
+}
+
+test "a choice has to name an edit of the transaction" with scenarios {
+  with_day_shift(() => {
+    expect run_command("plant --as ann commit-part pump @1 @9 --with-extras")
+      == refused("pump has no edit @9")
+    expect run_command("plant --as ann commit-part pump rules")
+      == refused("pump has no edit to rules")
+    for choice in ["", "@", "@x", "@-1", "@9223372036854775808"] {
+      expect run_command("plant --as ann commit-part pump {choice}").exit_code == 2
+    }
+
+    expect reply("list") == ""
+  })
+}

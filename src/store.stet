@@ -179,7 +179,7 @@ fn Store.commit_part(edit self, name: Str, part: Set<Number>) {
   @check_part(name, part)
   work = @open[name].work
   if not early_commit.is_allowed(work.edits, part) {
-    fail Refusal.needs_extras(dependencies.extras_to_commit(work.edits, part))
+    fail Refusal.needs_extras(dependencies.extras(work.edits, part, :commit))
   }
 
   (finished, rest) = work.divided(part)
@@ -205,7 +205,7 @@ fn Store.split(edit self, name: Str, part: Set<Number>, into: Str, owner: Str) {
 // Says why the locks of a part conflict with those of the rest. An unused read comes first, since
 // the extras wouldn't be enough while it's there.
 fn split_refusal(name: Str, work: Work, part: Set<Number>) -> Refusal {
-  extras = dependencies.extras_to_split(work.edits, part)
+  extras = dependencies.extras(work.edits, part, :split)
   for number in part.keys() + extras.map(extra => extra.number) {
     document = work.edits[number].document
     if work.unused_reads.has(document) { return :unused_read(name, document) }
