@@ -30,11 +30,11 @@ pub fn History.record(edit self, step: Step, take chosen: List<ChosenEdit>) {
       @events[into] = copy @events[name]
     }
     :join(other) => {
-      // The two share the events from before a split.
-      var merged = (@events[name] + @events[other] + [event]).sorted_by(each => each.serial)
-      merged.dedup_by(each => each.serial)
-      @events[name] = merged
-      @events.swap_remove(other)
+      theirs = @events.swap_remove(other) else panic("every open transaction has a history")
+      edit merged = @events[name]
+      merged.append(theirs + [event])
+      merged.sort_by(each => each.serial)
+      merged.dedup_by(each => each.serial)  // The two share the events from before a split.
     }
     :commit | :abort => @events.swap_remove(name)
   }
