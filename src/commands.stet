@@ -11,6 +11,7 @@ pub type Command =
   | set(transaction: Word, document: Word, text: Contents)  // an edit that writes a document
   | delete(transaction: Word, document: Word)  // an edit that deletes one
   | commit(transaction: Word)  // commit every edit, and close the transaction
+  | check(transaction: Word, edits: Choices, Check)  // ask whether some edits could commit early
   | commit_part(transaction: Word, edits: Choices, CommitPart)  // commit some edits early
   | hand_over(transaction: Word, HandOver)  // commit some edits, and give away the rest
   | split(transaction: Word, edits: Choices, Split)  // move some edits to a new transaction
@@ -19,6 +20,10 @@ pub type Command =
   | get(document: Word)  // print a committed document
   | list  // print all the committed documents
   | sheet  // print the handover sheet
+
+pub data Check {
+  split: Bool,  // ask whether they could be split off instead
+}
 
 pub data CommitPart {
   with_extras: Bool,  // add the edits that must go with these

@@ -44,6 +44,13 @@ pub fn execute(edit storage: Storage, operator: Operator?, command: Command) -> 
     :set(name, document, text) => [write(edit storage, operator, name, document, text)]
     :delete(name, document) => [write(edit storage, operator, name, document, none)]
     :commit(name) => ["{name}: committed {close(edit storage, operator, name, :commit)} and closed"]
+    :check(name, choices, options) => {
+      purpose: dependencies.Purpose = if options.split { :split } else { :commit }
+      part = choose(storage.state.store, name, choices, purpose, with_extras: false)
+      _ = storage.state.store.divide(name, part, purpose)
+      verdict = if options.split { "can be split off" } else { "can commit early" }
+      ["{name}: {wording.numbers(part.keys())} {verdict}"]
+    }
     :commit_part(name, choices, options) => {
       part = choose(storage.state.store, name, choices, :commit, options.with_extras)
       act(edit storage, operator, name, :commit_part(part))

@@ -100,3 +100,15 @@ test "a choice has to name an edit of the transaction" with scenarios {
     expect reply("list") == ""
   })
 }
+
+test "a check gives the verdict and changes nothing" with scenarios {
+  with_day_shift(() => {
+    before = reply("sheet")
+    expect reply("check pump isolation") == "pump: @1 can commit early"
+    expect reply("check pump order --split") == "pump: @3 can be split off"
+    expect run_command("plant check pump isolation --split")
+      == refused("@2 must go with this part\n  @2 read isolation as @1 left it")
+    expect run_command("plant check fan @1") == refused("no transaction called fan is open")
+    expect reply("sheet") == before
+  })
+}

@@ -37,3 +37,12 @@ pub spec fn commits(action: Action, number: Number) -> Bool {
     else => false
   }
 }
+
+// The transaction that a step leaves an edit in, if it was in `holder`.
+pub spec fn holder_after(step: Step, holder: Name, number: Number) -> Name {
+  match step.action {
+    :split(part, into, _) if holder == step.transaction and part.has(number) => into
+    :join(other) if holder == other => step.transaction
+    else => holder
+  }
+}

@@ -1,9 +1,9 @@
 // The committed documents and the open transactions. `apply` is the only way to change them.
-import ./dependencies
+import ./dependencies { Purpose }
 import ./early_commit
 import ./edits { Document, Edit, Edits, Number, Operator, clash, in_order, is_self_contained }
 import ./locks { Locks, fewer_stay_compatible, is_within }
-import ./steps { Name, Refusal, Step, commits }
+import ./steps { Name, Refusal, Step, commits, holder_after }
 import ./work { Work }
 
 pub data Transaction { owner: Operator, work: Work }
@@ -85,12 +85,19 @@ pub fn Store.apply(edit self, step: Step) {
   }
 
   // An edit stays open, and unchanged, until its own transaction commits it or aborts.
-  claim every name, before in old @open {
-    every number, change in before.work.edits {
-      (name == step.transaction and (commits(step.action, number) or step.action is :abort))
-        or any _, after in @open { identical(after.work.edits.get(number), change) }
+  claim if succeeds {
+    every name, before in old @open {
+      every number, change in before.work.edits {
+        (name == step.transaction and (commits(step.action, number) or step.action is :abort))
+          or (@open.get(holder_after(step, name, number)) is some(after)
+            and identical(after.work.edits.get(number), change))
+      }
     }
   }
+
+  // Open work never shows in the documents: only a step that commits can change them.
+  claim step.action is :commit | :commit_part(_) | :hand_over(_, _)
+    or identical(@documents, old @documents)
 
   // A handover gives the new owner every edit that it doesn't commit.
   claim if succeeds and step.action is :hand_over(to, committing) {
@@ -162,39 +169,69 @@ fn Store.commit(edit self, name: Str) {
   @open.swap_remove(name)
 }
 
-fn Store.check_part(self, name: Str, part: Set<Number>) {
-  for number in part {
-    if not @open[name].work.edits.has(number) { fail Refusal.no_such_edit(name, number) }
+// Returns the part and the rest, or refuses if they can't go their own ways.
+pub fn Store.divide(self, name: Str, part: Set<Number>, purpose: Purpose) -> (Work, Work) {
+  require @open.has(name)
+
+  // An early commit is refused only if it names an edit that isn't there, or depends on the rest.
+  spec edits = @open[name].work.edits
+  claim if purpose is :commit {
+    succeeds == (is_self_contained(edits, part) and every number in part { edits.has(number) })
   }
+
+  work = @open[name].work
+  for number in part {
+    if not work.edits.has(number) { fail Refusal.no_such_edit(name, number) }
+  }
+
+  (chosen, rest) = work.divided(part)
+  match purpose {
+    :commit => if not early_commit.is_allowed(work.edits, part) {
+      fail Refusal.needs_extras(dependencies.extras(work.edits, part, :commit))
+    }
+    :split => if not chosen.locks.is_compatible(rest.locks) { fail split_refusal(name, work, part) }
+  }
+
+  (chosen, rest)
 }
 
 fn Store.commit_part(edit self, name: Str, part: Set<Number>) {
-  require @open.has(name)
-
-  // A part is refused only if it names an edit that isn't there, or does depend on the rest.
   spec before = (old @open)[name].work.edits
-  claim succeeds
-    == (is_self_contained(before, part) and every number in part { before.has(number) })
-
-  @check_part(name, part)
-  work = @open[name].work
-  if not early_commit.is_allowed(work.edits, part) {
-    fail Refusal.needs_extras(dependencies.extras(work.edits, part, :commit))
+  claim if succeeds { is_self_contained(before, part) }
+  claim if succeeds {
+    @open.get(name) is some(after) and every number: Number {
+      if part.has(number) {
+        not after.work.edits.has(number)
+      } else {
+        identical(after.work.edits.get(number), before.get(number))
+      }
+    }
   }
 
-  (finished, rest) = work.divided(part)
+  claim every other_name, other in old @open {
+    other_name == name or identical(@open.get(other_name), other)
+  }
+
+  (finished, rest) = @divide(name, part, :commit)
   proof may_hold_fewer(self, name, rest.locks)
   publish(edit @documents, finished.edits)
   @open[name].work = rest
 }
 
 fn Store.split(edit self, name: Str, part: Set<Number>, into: Str, owner: Str) {
-  if @open.has(into) { fail Refusal.already_open(into) }
-  @check_part(name, part)
-  work = @open[name].work
-  (moved, rest) = work.divided(part)
-  if not moved.locks.is_compatible(rest.locks) { fail split_refusal(name, work, part) }
+  claim if succeeds {
+    every number, change in (old @open)[name].work.edits {
+      @open.get(if part.has(number) { into } else { name }) is some(holder)
+        and identical(holder.work.edits.get(number), change)
+    }
+  }
 
+  claim every other_name, other in old @open {
+    other_name == name or identical(@open.get(other_name), other)
+  }
+
+  if @open.has(into) { fail Refusal.already_open(into) }
+  (moved, rest) = @divide(name, part, :split)
   proof may_hold_fewer(self, name, moved.locks)
   proof may_hold_fewer(self, name, rest.locks)
   proof fewer_stay_compatible(moved.locks, moved.locks, rest.locks)
