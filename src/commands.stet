@@ -20,6 +20,7 @@ pub type Command =
   | get(document: Word)  // print a committed document
   | list  // print all the committed documents
   | sheet  // print the handover sheet
+  | run  // run a script from standard input, with lines like `ann: begin pump`
 
 pub data Check {
   split: Bool,  // ask whether they could be split off instead

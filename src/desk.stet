@@ -79,6 +79,7 @@ pub fn execute(edit storage: Storage, operator: Operator?, command: Command) -> 
       .map((document, text) => "{document} {wording.quoted(text)}")
       .sorted()
     :sheet => sheet.lines(storage.state)
+    :run => panic("main runs a script a line at a time")
   }
 }
 

@@ -4,6 +4,7 @@ import error
 import io
 import ./commands { Command, Word }
 import ./desk
+import ./script
 import ./steps { Refusal }
 import ./storage { Storage }
 import ./wording
@@ -68,7 +69,44 @@ fn print(lines: [Text]) {
   }
 }
 
+// The whole script is read first, so that a typing mistake can't stop it halfway.
+fn read_script() -> List<script.Line> {
+  input = io.read_stdin() catch e {
+    fail Failure { outcome: :broken, message: "can't read the script: {e}" }
+  }
+
+  source = input.utf8() else fail Failure { outcome: :misused, message: "the script isn't UTF-8" }
+  script.parse(source) catch mistake {
+    fail Failure { outcome: :misused, message: "line {mistake.line_number}: {mistake.message}" }
+  }
+}
+
+fn run_line(edit opened: Storage, line: script.Line, default_operator: Word?) {
+  reply: List<Text> = execute(
+    edit opened,
+    line.operator else default_operator,
+    line.command,
+  ) catch failure {
+    if failure.outcome is not :refused or not line.may_be_refused { fail failure }
+    [failure.message]
+  }
+
+  print(reply)
+}
+
+fn run_script(options: Options) {
+  lines = read_script()
+  var opened = open_storage(options.store.path(), options.command)
+  for line in lines {
+    run_line(edit opened, line, options.operator) catch failure {
+      fail Failure { ..failure, message: "line {line.number}: {failure.message}" }
+    }
+  }
+}
+
 fn run(options: Options) {
+  if options.command is :run { return run_script(options) }
+
   var opened = open_storage(options.store.path(), options.command)
   reply = execute(edit opened, options.operator, options.command)
   _ = take opened  // Someone who pages through a long sheet mustn't hold up the others.

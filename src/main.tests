@@ -112,3 +112,24 @@ test "a check gives the verdict and changes nothing" with scenarios {
     expect reply("sheet") == before
   })
 }
+
+test "a script stops at a refusal, unless the line has `try`" with scenarios {
+  with_day_shift(() => {
+    lines = "try bob: abort pump\ncommit-part pump order\nbob: commit pump\nabort pump"
+    expect run_command("plant --as ann run", input: lines) == CommandResult {
+      exit_code: 1,
+      stdout: "refused: pump belongs to ann\npump: committed @3\npump: ann holds @1 @2\n",
+      stderr: "handover: line 3: refused: pump belongs to ann\n",
+    }
+
+    expect reply("check pump @1 @2") == "pump: @1 @2 can commit early"
+  })
+}
+
+test "a script with a mistake doesn't start" with scenarios {
+  with_day_shift(() => {
+    expect run_command("plant run", input: "ann: commit pump\nann: dance")
+      == CommandResult { exit_code: 2, stderr: "handover: line 2: unknown command dance\n" }
+    expect reply("list") == ""
+  })
+}

@@ -13,3 +13,8 @@ code=0
 "$PROGRAM" plant --as ann commit pump
 "$PROGRAM" plant get permit > permit
 printf 'two\nlines\n' | diff - permit
+
+"$PROGRAM" demo init
+"$PROGRAM" demo run < "$(dirname "$0")/../demo/shift-change.txt"
+"$PROGRAM" demo sheet | grep -qx 'pump, owned by bob'
+[ "$("$PROGRAM" demo get permit/7)" = 'work may start under isolation 12' ]

@@ -1,0 +1,68 @@
+// Reads a script, whose lines have the form `[try] [OPERATOR:] COMMAND`.
+import cli
+import shlex
+import ./commands { Command, Word }
+
+const byte_order_mark = "\u{feff}"
+
+pub data Line {
+  number: Int,
+  may_be_refused: Bool,  // It begins with `try`, so a refusal doesn't stop the script.
+  operator: Word?,
+  command: Command,
+}
+
+pub data Mistake { line_number: Int, message: Text }
+
+pub fn parse(source: Str) -> List<Line> {
+  var lines = List<Line>()
+  for index, text in source.trim_prefix(byte_order_mark).lines() {
+    if not text.is_blank() and not text.trim().starts_with("#") {
+      lines.push(parse_line(index + 1, text))
+    }
+  }
+
+  lines
+}
+
+fn parse_line(line_number: Int, text: Str) -> Line {
+  var words = shlex.split(text)
+    else fail Mistake { line_number, message: "a quote or an escape is unfinished" }
+  may_be_refused = words.first() == "try"
+  if may_be_refused { _ = words.remove(0) }
+
+  var operator: Word? = none
+  if words.first()?.strip_suffix(":") is some(name) {
+    operator = Word.of("{name}")
+      else fail Mistake { line_number, message: "that isn't an operator's name" }
+    _ = words.remove(0)
+  }
+
+  command = cli.parse<Command>("handover", words.map(word => word[..])) catch e {
+    fail Mistake { line_number, message: "{e}" }
+  }
+
+  if command is :init | :run {
+    fail Mistake { line_number, message: "a script can't use init or run" }
+  }
+
+  Line { number: line_number, may_be_refused, operator, command }
+}
+
+test "a line may have `try` and an operator" {
+  expect parse("{byte_order_mark}# day shift\n\ntry ann: set pump order 'seal #2'\r\nsheet") == [
+    Line {
+      number: 3,
+      may_be_refused: true,
+      operator: "ann",
+      command: :set("pump", "order", "seal #2"),
+    },
+    Line { number: 4, may_be_refused: false, operator: none, command: :sheet },
+  ]
+}
+
+test "a mistake is reported with its line" {
+  wrong =
+    each("try", "ann:", ": sheet", "ann: set pump order 'seal", "ann: dance", "run", "sheet --help")
+  expect parse("sheet\n{wrong}") fails Mistake { line_number: 2, .. }
+}
