@@ -1,5 +1,6 @@
 // How each open transaction came to be: who began, split, joined, handed over or partly committed
 // it.
+import bytes { Bytes }
 import ./edits { Document, Number }
 import ./steps { Name, Step }
 
@@ -10,6 +11,8 @@ pub data ChosenEdit { number: Number, document: Document }
 pub data Event { serial: Int, step: Step, chosen: List<ChosenEdit> }
 
 pub type History { events: Map<Name, List<Event>>, last_serial: Int }
+
+pub History is Bytes
 
 pub fn History.new() -> History { History { events: Map(), last_serial: 0 } }
 

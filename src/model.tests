@@ -1,4 +1,5 @@
 // Compares the store with a slow model, which has no locks: it searches one list of open edits.
+import bytes
 import random
 import ./steps { Action, Step }
 import ./store { Store }
@@ -178,6 +179,10 @@ test "the store agrees with the model" (seed: u64) {
     }
 
     expect was_accepted == model.apply(step)
+    if rng.below(20) == 0 {
+      store = bytes.try_decode<Store>(bytes.encode(store)) else panic("a checkpoint can't be read")
+    }
+
     expect store.documents == model.documents and store.open.size == model.owners.size
     for name, transaction in store.open {
       expect transaction.owner == model.owners[name]

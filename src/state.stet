@@ -1,9 +1,12 @@
 // All that outlives a restart: the store, and the history of its open transactions.
+import bytes { Bytes }
 import ./history { ChosenEdit, History }
 import ./steps { Step }
 import ./store { Store }
 
 pub type State { pub readonly store: Store, pub readonly history: History }
+
+pub State is Bytes
 
 pub fn State.new() -> State { State { store: Store(), history: History() } }
 

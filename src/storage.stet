@@ -11,7 +11,9 @@ import ./steps { Step }
 
 const log_name = "steps"
 
-type Record = step(Step)
+// From time to time the log starts again with a checkpoint, which replaces the steps before it.
+// Steps are replayed by today's rules, so those have to go on accepting whatever they once did.
+type Record = step(Step) | checkpoint(State)
 
 Record is Bytes { is_saved = true }
 
@@ -42,8 +44,9 @@ fn recover(folder: Path) -> Storage {
 
 fn replay(edit state: State, encoded: [u8]) -> Bool {
   record = bytes.try_decode<Record>(encoded) else return false
-  match record {
+  match take record {
     :step(step) => state.apply(step) catch _ { return false }
+    :checkpoint(saved) => state = saved
   }
 
   true
@@ -58,4 +61,5 @@ pub fn Storage.apply(edit self, step: Step) {
 
   @state.apply(step)
   @log.append(bytes.encode(Record.step(step)))
+  @log.checkpoint_if_due(put => put(bytes.encode(Record.checkpoint(@state))))
 }

@@ -14,8 +14,9 @@ fn work_a_shift(take storage: Storage) -> State {
   storage.act(:read(["isolation"]))
   storage.act(:write("permit", "draft"))
   storage.act(:read(["rules"]))
-  expect storage.act(:commit_part(Set.of([2]))) fails Refusal.needs_extras(_)
-  storage.act(:hand_over("bob", Set.of([1])))
+  permit = storage.state.store.last_number
+  expect storage.act(:commit_part(Set.of([permit]))) fails Refusal.needs_extras(_)
+  storage.act(:hand_over("bob", Set.of([permit - 1])))
   storage.state
 }
 
@@ -34,4 +35,24 @@ test "a folder with no store isn't opened" {
   io.make_folders("plant")
   expect open("plant") fails error.Error { .. }
   expect io.list_names("plant").is_empty()
+}
+
+// The log sets room aside by writing zeros, which don't count.
+fn bytes_in(folder: Path) -> Int {
+  io.list_names(folder).map(name => io.read("{folder}/{name}").count(byte => byte != 0)).sum()
+}
+
+test "checkpoints keep the log short, and keep the open work" {
+  var storage = create("plant")
+  storage.log.set_checkpoint_size(1)
+  for _ in 0..100 {
+    storage.act(:begin)
+    storage.act(:write("log", "x".repeat(1000)))
+    storage.act(:commit)
+  }
+
+  before = work_a_shift(storage)
+  expect bytes_in("plant") < 20_000
+  Disk.restart(0)
+  expect open("plant").state == before
 }

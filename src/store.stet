@@ -1,4 +1,5 @@
 // The committed documents and the open transactions. `apply` is the only way to change them.
+import bytes { Bytes }
 import ./dependencies { Purpose }
 import ./early_commit
 import ./edits { Document, Edit, Edits, Number, Operator, clash, in_order, is_self_contained }
@@ -14,6 +15,7 @@ pub type Store {
   pub readonly last_number: Number,
 }
   // An open edit is in just one transaction, and so has exactly one owner.
+  // allow(slow-guard): it takes one pass over the open work for each transaction, and those are few
   claim every name, one in @open {
     every other_name, other in @open {
       name == other_name or every number, _ in one.work.edits { not other.work.edits.has(number) }
@@ -24,11 +26,14 @@ pub type Store {
   }
 
   // No transaction gets past another's locks.
+  // allow(slow-guard): as above
   claim every name, one in @open {
     every other_name, other in @open {
       name == other_name or one.work.locks.is_compatible(other.work.locks)
     }
   }
+
+pub Store is Bytes
 
 // No edit depends on one in another open transaction, so each can commit or abort by itself.
 pub proof fn transactions_are_independent(store: Store) {

@@ -1,4 +1,5 @@
 // The unfinished edits of one transaction, kept together with their locks.
+import bytes { Bytes }
 import ./edits { Document, Edit, Edits, Number, Operator }
 import ./locks { Locks, covers, is_within }
 
@@ -11,6 +12,8 @@ pub type Work {
   // No unfinished edit is ever unlocked, and nor is what was read for the next one.
   claim every _, change in @edits { covers(@locks, change) }
   claim every document in @unused_reads { @locks.reads.has(document) }
+
+pub Work is Bytes
 
 pub fn Work.new() -> Work { Work { edits: Map(), unused_reads: Set(), locks: Locks {} } }
 
