@@ -1,3 +1,4 @@
+import sim
 import system { FakeDisk }
 import ./steps { Action, Refusal }
 
@@ -55,4 +56,39 @@ test "checkpoints keep the log short, and keep the open work" {
   expect bytes_in("plant") < 20_000
   Disk.restart(0)
   expect open("plant").state == before
+}
+
+// Remembers, through crashes, the edits that were reported as saved.
+port Witness {
+  saved(number: Int)
+}
+
+shared type Notebook { numbers: List<Int> = [] }
+
+Notebook is Witness {
+  fn saved(edit self, number: Int) { @numbers.push(number) }
+}
+
+fn write_with_checkpoints() {
+  var storage = open("plant")
+  storage.log.set_checkpoint_size(1)
+  for _ in 0..3 {
+    storage.act(:write("log", "x".repeat(3000)))
+    Witness.saved(storage.state.store.last_number)
+  }
+}
+
+test "a crash during a checkpoint loses no edit that was saved" with Witness = Notebook {} {
+  var storage = create("plant")
+  storage.act(:begin)
+  _ = take storage
+
+  simulate(() => sim.with_crashes(() => {
+    write_with_checkpoints() catch _ {}  // The disk may fail, and then the run ends.
+  }))
+
+  Disk.restart(Sim.below(9))
+  reopened = open("plant")
+  expect Witness.numbers.all(number => reopened.state.store.open["pump"].work.edits.has(number))
+  expect Set.of(Witness.numbers).size == Witness.numbers.size
 }

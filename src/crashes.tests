@@ -1,0 +1,83 @@
+// Kills, power cuts, failing disks and operators who act at the same moment.
+import server/scenarios { check_all_or_nothing, check_concurrent, power_loss, run_command }
+import ./main
+
+const day_shift = """
+  ann: begin pump
+  ann: set pump isolation open
+  ann: read pump isolation
+  ann: set pump permit draft
+  ann: set pump order seal
+  ann: begin fan
+  ann: set fan tag hung
+  bob: begin valve
+  """
+
+const views: List<Text> = ["plant sheet", "plant list"]
+
+type StoppedDate {}
+
+StoppedDate is Clock {
+  fn now(self) -> Moment { Moment.epoch() }
+  forward monotonic, monotonic_micros
+}
+
+// A step that's tried again after an outage would have a later time, and sheets are compared whole.
+fn main_at_one_time() -> u8 {
+  with Clock = StoppedDate {} { main.main() }
+}
+
+fn with_day_shift(scene: fn()) {
+  scenarios.run(main_at_one_time, autostart: false, () => {
+    expect run_command("plant init").exit_code == 0
+    expect run_command("plant run", input: day_shift).exit_code == 0
+    scene()
+  })
+}
+
+table Move    | arguments: Str {
+  hand_to_bob | "plant --as ann hand-over pump --to bob --commit isolation"
+  hand_to_cy  | "plant --as ann hand-over pump --to cy --commit order"
+  split       | "plant --as ann split pump order --into seal --to cy"
+  join        | "plant --as ann join fan pump"
+  commit      | "plant --as ann commit pump"
+  take_order  | "plant --as bob set valve order gasket"
+  look        | "plant sheet"
+}
+
+test "whatever fails, a step happens whole or not at all" with scenarios {
+  move: Move = each(:hand_to_bob, :split, :join, :commit)
+  with_day_shift(() => check_all_or_nothing(move.arguments, reads: views))
+}
+
+test "two commands at once act as if one ran after the other" with scenarios {
+  set_time_limit(120s)
+  (first, second) = (each(Move.all), each(Move.all))
+  with_day_shift(() => check_concurrent(first.arguments, second.arguments, reads: views))
+}
+
+test "whatever fails, a script's handovers that were reported are kept" with scenarios {
+  relay = """
+    ann: hand-over pump --to bob --commit @1
+    bob: hand-over pump --to cy --commit @2
+    cy: hand-over pump --to di --commit @3
+    """
+  with_day_shift(() => {
+    reported = simulate(() => run_command("plant run", input: relay)).stdout.count(" holds ")
+    power_loss()
+
+    // Each handover commits one document, so the documents say who the owner has to be.
+    made = run_command("plant list").stdout.lines().size
+    expect reported <= made <= reported + 1
+    owners = run_command("plant sheet").stdout.lines().filter(line => line.starts_with("pump, "))
+    expect owners == ["pump, owned by {["ann", "bob", "cy", "di"][made]}"]
+  })
+}
+
+test "whatever fails while a store is made, making it again works" with scenarios {
+  scenarios.run(main_at_one_time, autostart: false, () => {
+    _ = simulate(() => run_command("plant init"))
+    expect run_command("plant init").exit_code == 0
+    expect run_command("plant run", input: day_shift).exit_code == 0
+  })
+}
