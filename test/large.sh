@@ -1,0 +1,28 @@
+#!/bin/sh
+# Runs each command on a transaction of 5,000 edits, of which each read the one before.
+set -eu
+
+edits=5000
+
+"$PROGRAM" plant init
+{
+  echo "begin outage"
+  for n in $(seq "$edits"); do
+    echo "read outage form/$((n - 1))"
+    echo "set outage form/$n 'step $n is signed off'"
+  done
+} | "$PROGRAM" plant --as ann run > /dev/null
+
+# The refusal has a heading, and a reason for each of the other edits.
+if "$PROGRAM" plant check outage "@$edits" 2> refusal; then exit 1; fi
+[ "$(wc -l < refusal)" -eq "$edits" ]
+
+"$PROGRAM" plant run > /dev/null <<SCRIPT
+ann: split outage @1 --into all --with-extras
+ann: join outage all
+ann: hand-over outage --to bob --commit @$((edits / 2)) --with-extras
+SCRIPT
+[ "$("$PROGRAM" plant sheet | grep -c '^    @')" -eq $((edits / 2)) ]
+
+"$PROGRAM" plant --as bob commit outage > /dev/null
+[ "$("$PROGRAM" plant list | wc -l)" -eq "$edits" ]
