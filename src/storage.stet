@@ -11,6 +11,9 @@ import ./steps { Step }
 
 const log_name = "steps"
 
+// Every command starts by replaying the log, so it's kept shorter than a server's would be.
+const checkpoint_bytes = 64 * 1024
+
 // From time to time the log starts again with a checkpoint, which replaces the steps before it.
 // Steps are replayed by today's rules, so those have to go on accepting whatever they once did.
 type Record = step(Step) | checkpoint(State)
@@ -38,7 +41,8 @@ pub fn open(folder: Path) -> Storage {
 fn recover(folder: Path) -> Storage {
   lock = io.lock("{folder}/")
   var state = State()
-  log = wal.open_blocking(folder, log_name, record => replay(edit state, record))
+  var log = wal.open_blocking(folder, log_name, record => replay(edit state, record))
+  log.set_checkpoint_size(checkpoint_bytes)
   Storage { state, log, lock }
 }
 

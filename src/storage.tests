@@ -38,6 +38,19 @@ test "a folder with no store isn't opened" {
   expect io.list_names("plant").is_empty()
 }
 
+test "a damaged log is refused, and isn't read as a shorter one" {
+  _ = work_a_shift(create("plant"))
+  for _ in 0..each(0..3) { _ = open("plant") }
+  for name in io.list_names("plant") {
+    var contents = io.read("plant/{name}")
+    at = contents.find_bytes("breaker open") else continue
+    contents[at] = 'B'
+    io.save("plant/{name}", contents)
+  }
+
+  expect open("plant") fails error.Error { cause: :damaged, .. }
+}
+
 // The log sets room aside by writing zeros, which don't count.
 fn bytes_in(folder: Path) -> Int {
   io.list_names(folder).map(name => io.read("{folder}/{name}").count(byte => byte != 0)).sum()
