@@ -217,6 +217,12 @@ fn Store.commit_part(edit self, name: Str, part: Set<Number>) {
     other_name == name or identical(@open.get(other_name), other)
   }
 
+  // Nothing of the rest is committed with the part.
+  claim every document: Document {
+    @documents.get(document) == (old @documents).get(document)
+      or any number, change in before { part.has(number) and change.document == document }
+  }
+
   (finished, rest) = @divide(name, part, :commit)
   proof may_hold_fewer(self, name, rest.locks)
   publish(edit @documents, finished.edits)
