@@ -9,8 +9,8 @@
 - **May two open transactions depend on each other?** Taken as no, so that either can commit or
   abort by itself. A split that leaves both halves open needs them to be independent both ways.
 - **Does the next owner have to accept a handover?** Taken as no: it's one step, made by the owner.
-- **Who is an operator?** Any name. Nobody signs in, so whoever may write the store's folder can act
-  under any name.
+- **Who is an operator?** Any name. Nobody signs in, so the account that owns the store's files can
+  act under any name.
 
 ## Rules that must always hold
 1. A part commits early only if it depends on nothing left uncommitted.
@@ -22,3 +22,17 @@
 6. What I was told is done survives a kill or a power cut, and a step that's cut short happens whole
    or not at all.
 7. A step that's refused changes nothing.
+
+## Other rules
+- A step that meets a lock is refused at once, and names the holder. Nothing waits, so nothing deadlocks.
+- Locks never expire, and reading a document that doesn't exist locks its name.
+- Reads that no edit has used go with a handover or a join, and stay with the original in a split.
+  A split that would take away an edit to such a document is refused until the read is used or released.
+- A transaction stays open when `commit-part`, `hand-over` or `split` takes its last edit.
+- An abort doesn't undo the parts that were committed early.
+- A transaction's history goes when it closes, and its name is then free. Edits' numbers aren't reused.
+- Names are one word that doesn't begin with `@`, and are compared exactly. Times are in UTC.
+- A script with a mistyped line doesn't start. One that's stopped later keeps the steps that it made.
+- Runs take turns at a store, and a script keeps its turn until it ends.
+- A step may be saved just before a kill, and never reported. The sheet shows whether it was.
+- A store that's damaged isn't opened. Damage to its very last step looks like a kill, and drops that step.
