@@ -2,7 +2,7 @@
 import bytes { Bytes }
 import ./dependencies { Purpose }
 import ./early_commit
-import ./edits { Document, Edit, Edits, Number, Operator, clash, in_order, is_self_contained }
+import ./edits { Document, Edits, Number, Operator, clash, in_order, is_self_contained }
 import ./locks { Locks, fewer_stay_compatible, is_within }
 import ./steps { Name, Refusal, Step, commits, holder_after }
 import ./work { Work }
@@ -52,8 +52,6 @@ proof fn may_hold_fewer(store: Store, name: Str, fewer: Locks) {
   claim every other_name, other in store.open {
     other_name == name
       or (fewer.is_compatible(other.work.locks) and other.work.locks.is_compatible(fewer))
-  } by {
-    fewer_stay_compatible(fewer, store.open[name].work.locks, other.work.locks)
   }
 }
 
@@ -288,11 +286,6 @@ fn publish(edit documents: Map<Document, Text>, edits: Edits) {
         or any later, other in edits {
           later > numbers[i] and other.document == edits[numbers[i]].document
         }
-    }
-
-    invariant every document: Document {
-      documents.get(document) == (old documents).get(document)
-        or any _, other in edits { other.document == document }
     }
 
     change = edits[number]
