@@ -22,6 +22,10 @@ pub type Command =
   | sheet  // print the handover sheet
   | run  // run a script from standard input, with lines like `ann: begin pump`
 
+pub fn Command.needs_operator(self) -> Bool {
+  self is not :init | :check(_, _, _) | :get(_) | :list | :sheet | :run
+}
+
 pub data Check {
   split: Bool,  // ask whether they could be split off instead
 }

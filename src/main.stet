@@ -70,23 +70,19 @@ fn print(lines: [Text]) {
 }
 
 // The whole script is read first, so that a typing mistake can't stop it halfway.
-fn read_script() -> List<script.Line> {
+fn read_script(default_operator: Word?) -> List<script.Line> {
   input = io.read_stdin() catch e {
     fail Failure { outcome: :broken, message: "can't read the script: {e}" }
   }
 
   source = input.utf8() else fail Failure { outcome: :misused, message: "the script isn't UTF-8" }
-  script.parse(source) catch mistake {
+  script.parse(source, default_operator) catch mistake {
     fail Failure { outcome: :misused, message: "line {mistake.line_number}: {mistake.message}" }
   }
 }
 
-fn run_line(edit opened: Storage, line: script.Line, default_operator: Word?) {
-  reply: List<Text> = execute(
-    edit opened,
-    line.operator else default_operator,
-    line.command,
-  ) catch failure {
+fn run_line(edit opened: Storage, line: script.Line) {
+  reply: List<Text> = execute(edit opened, line.operator, line.command) catch failure {
     if failure.outcome is not :refused or not line.may_be_refused { fail failure }
     [failure.message]
   }
@@ -95,10 +91,10 @@ fn run_line(edit opened: Storage, line: script.Line, default_operator: Word?) {
 }
 
 fn run_script(options: Options) {
-  lines = read_script()
+  lines = read_script(options.operator)
   var opened = open_storage(options.store.path(), options.command)
   for line in lines {
-    run_line(edit opened, line, options.operator) catch failure {
+    run_line(edit opened, line) catch failure {
       fail Failure { ..failure, message: "line {line.number}: {failure.message}" }
     }
   }

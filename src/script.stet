@@ -14,24 +14,24 @@ pub data Line {
 
 pub data Mistake { line_number: Int, message: Text }
 
-pub fn parse(source: Str) -> List<Line> {
+pub fn parse(source: Str, default_operator: Word?) -> List<Line> {
   var lines = List<Line>()
   for index, text in source.trim_prefix(byte_order_mark).lines() {
     if not text.is_blank() and not text.trim().starts_with("#") {
-      lines.push(parse_line(index + 1, text))
+      lines.push(parse_line(index + 1, text, default_operator))
     }
   }
 
   lines
 }
 
-fn parse_line(line_number: Int, text: Str) -> Line {
+fn parse_line(line_number: Int, text: Str, default_operator: Word?) -> Line {
   var words = shlex.split(text)
     else fail Mistake { line_number, message: "a quote or an escape is unfinished" }
   may_be_refused = words.first() == "try"
   if may_be_refused { _ = words.remove(0) }
 
-  var operator: Word? = none
+  var operator: Word? = default_operator
   if words.first()?.strip_suffix(":") is some(name) {
     operator = Word.of("{name}")
       else fail Mistake { line_number, message: "that isn't an operator's name" }
@@ -46,23 +46,36 @@ fn parse_line(line_number: Int, text: Str) -> Line {
     fail Mistake { line_number, message: "a script can't use init or run" }
   }
 
+  if command.needs_operator() and operator is none {
+    fail Mistake { line_number, message: "this command needs an operator, as in `ann:`" }
+  }
+
   Line { number: line_number, may_be_refused, operator, command }
 }
 
 test "a line may have `try` and an operator" {
-  expect parse("{byte_order_mark}# day shift\n\ntry ann: set pump order 'seal #2'\r\nsheet") == [
-    Line {
-      number: 3,
-      may_be_refused: true,
-      operator: "ann",
-      command: :set("pump", "order", "seal #2"),
-    },
-    Line { number: 4, may_be_refused: false, operator: none, command: :sheet },
-  ]
+  expect parse("{byte_order_mark}# day shift\n\ntry ann: set pump order 'seal #2'\r\nsheet", none)
+    == [
+      Line {
+        number: 3,
+        may_be_refused: true,
+        operator: "ann",
+        command: :set("pump", "order", "seal #2"),
+      },
+      Line { number: 4, may_be_refused: false, operator: none, command: :sheet },
+    ]
 }
 
 test "a mistake is reported with its line" {
-  wrong =
-    each("try", "ann:", ": sheet", "ann: set pump order 'seal", "ann: dance", "run", "sheet --help")
-  expect parse("sheet\n{wrong}") fails Mistake { line_number: 2, .. }
+  wrong = each(
+    "try",
+    "ann:",
+    ": sheet",
+    "ann: set pump order 'seal",
+    "ann: dance",
+    "run",
+    "begin pump",
+    "sheet --help",
+  )
+  expect parse("sheet\n{wrong}", none) fails Mistake { line_number: 2, .. }
 }
