@@ -20,7 +20,8 @@ type Record = step(Step) | checkpoint(State)
 
 Record is Bytes { is_saved = true }
 
-// An open store. Other runs wait until it's dropped.
+// An open store. Other runs wait until it's dropped. `lock` is last so that it outlasts the log,
+// which would turn another run away.
 pub unique type Storage { pub readonly state: State, log: wal.BlockingLog, lock: io.Lock }
 
 // Opens the store in `folder`, and makes an empty one if there's none.

@@ -18,3 +18,15 @@ printf 'two\nlines\n' | diff - permit
 "$PROGRAM" demo run < "$(dirname "$0")/../demo/shift-change.txt"
 "$PROGRAM" demo sheet | grep -qx 'pump, owned by bob'
 [ "$("$PROGRAM" demo get permit/7)" = 'work may start under isolation 12' ]
+
+# Eight operators work at once. Each command waits for its turn, and none is lost.
+"$PROGRAM" busy init
+for operator in 1 2 3 4 5 6 7 8; do
+  (
+    "$PROGRAM" busy --as "op$operator" begin "job$operator"
+    for n in $(seq 25); do "$PROGRAM" busy --as "op$operator" set "job$operator" "$operator/$n" ok; done
+    "$PROGRAM" busy --as "op$operator" commit "job$operator"
+  ) > /dev/null &
+done
+wait
+[ "$("$PROGRAM" busy list | wc -l)" -eq 200 ]
