@@ -1,7 +1,7 @@
 // Carries out one command on an open store, and words the reply.
 import ./commands { Choice, Command }
 import ./dependencies
-import ./edits { Document, Number, Operator }
+import ./edits { Document, Edits, Number, Operator }
 import ./sheet
 import ./steps { Action, Refusal, Step }
 import ./storage { Storage }
@@ -112,6 +112,16 @@ fn close(edit storage: Storage, operator: Operator?, name: Str, take action: Act
   wording.numbers(numbers)
 }
 
+// Whether the operator asked for this edit, by its number or by its document.
+spec fn is_chosen(choices: [Choice], edits: Edits, number: Number) -> Bool {
+  any choice in choices {
+    match choice {
+      :number(chosen) => chosen == number
+      :document(document) => edits.get(number) is some(change) and change.document == document
+    }
+  }
+}
+
 fn choose(
   store: Store,
   name: Str,
@@ -119,10 +129,31 @@ fn choose(
   purpose: dependencies.Purpose,
   with_extras: Bool,
 ) -> Set<Number> {
+  // The part has every edit that was asked for, and no other unless extras were asked for too.
+  claim if succeeds {
+    every number: Number {
+      if is_chosen(choices, store.open[name].work.edits, number) {
+        result.has(number)
+      } else {
+        with_extras or not result.has(number)
+      }
+    }
+  }
+
   edits = work_of(store, name).edits
   by_document = edits.keys().group_by(number => edits[number].document)
+  prove every number, change in edits {
+    by_document.get(change.document) is some(group) and group.has(number)
+  }
+
+  prove every document, group in by_document {
+    every number in group { edits.get(number) is some(change) and change.document == document }
+  }
+
   var part = Set<Number>()
-  for choice in choices {
+  for at, choice in choices {
+    invariant every number: Number { part.has(number) == is_chosen(choices[..at], edits, number) }
+
     match choice {
       :number(number) => part.add(number)
       :document(document) =>

@@ -87,6 +87,39 @@ test "work is split off and joined again" with scenarios {
   })
 }
 
+test "a document's name chooses every edit to it" with scenarios {
+  with_day_shift(() => {
+    _ = reply("--as ann set pump permit signed")
+    expect reply("check pump isolation permit") == "pump: @1 @2 @4 can commit early"
+    expect reply("--as ann hand-over pump --to bob --commit isolation --commit permit")
+      == "pump: committed @1 @2 @4\npump: bob holds @3"
+    expect reply("get permit") == "signed"
+  })
+}
+
+test "a number chooses one edit, and the extras of a commit are only earlier ones" with scenarios {
+  command = each("commit-part pump @2", "hand-over pump --to ann --commit @2")
+  with_day_shift(() => {
+    _ = reply("--as ann set pump permit signed")
+    expect reply("--as ann {command} --with-extras")
+      == "pump: committed @1 @2\npump: ann holds @3 @4"
+    expect reply("get permit") == "draft"
+  })
+}
+
+test "no command takes the extras unless it's told to" with scenarios {
+  command = each(
+    "check pump permit",
+    "commit-part pump permit",
+    "hand-over pump --to bob --commit permit",
+    "split pump permit --into safety",
+  )
+  with_day_shift(() => {
+    expect run_command("plant --as ann {command}")
+      == refused("@1 must go with this part\n  @2 read isolation as @1 left it")
+  })
+}
+
 test "a choice has to name an edit of the transaction" with scenarios {
   with_day_shift(() => {
     expect run_command("plant --as ann commit-part pump @1 @9 --with-extras")
