@@ -24,6 +24,11 @@ pub fn Problem.message(self) -> Text {
 
 // Returns the lines of the reply. Any change is on disk by then.
 pub fn execute(edit storage: Storage, operator: Operator?, command: Command) -> List<Text> {
+  // A command is at most one step, so a kill can't leave it half done. One that's made in an
+  // operator's name only gets its reply once that step is saved.
+  claim Storage.apply.calls.size <= 1
+  claim if succeeds and command.needs_operator() { Storage.apply returned _ }
+
   match command {
     :init => ["the store is ready"]
     :begin(name) => {
@@ -147,7 +152,9 @@ fn choose(
   }
 
   prove every document, group in by_document {
-    every number in group { edits.get(number) is some(change) and change.document == document }
+    every number in group {
+      edits.get(number) is some(change) and change.document == document
+    }
   }
 
   var part = Set<Number>()

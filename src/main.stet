@@ -2,12 +2,17 @@
 import cli
 import error
 import io
+import server/wal
 import ./commands { Command, Word }
 import ./desk
 import ./script
 import ./steps { Refusal }
 import ./storage { Storage }
 import ./wording
+
+// Once a step couldn't be saved, the state in memory is ahead of the files. No command runs on it,
+// whether or not a script's line begins with `try`.
+claim before desk.execute(_, _, _) { wal.BlockingLog.append never failed }
 
 // Keeps documents in transactions that outlive restarts, and can be split and handed over.
 data Options {
@@ -110,6 +115,8 @@ fn run(options: Options) {
 }
 
 fn main() -> u8 {
+  claim if wal.BlockingLog.append failed _ { result == 3 }
+
   options = cli.read<Options>("handover") catch e { return cli.report(e) }
   run(options) catch failure {
     io.print_error("handover: {failure.message}")

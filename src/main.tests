@@ -1,5 +1,5 @@
 // These tests run the real main on a simulated machine. Each command is a restart.
-import server/scenarios { CommandResult, power_loss, run_command }
+import server/scenarios { CommandResult, power_loss, run_command, set_disk_fault, start_command }
 
 // Runs a command that has to succeed, and returns what it printed.
 fn reply(arguments: Str) -> Text {
@@ -164,5 +164,38 @@ test "a script with a mistake doesn't start" with scenarios {
     expect run_command("plant run", input: "ann: commit pump\nann: dance")
       == CommandResult { exit_code: 2, stderr: "handover: line 2: unknown command dance\n" }
     expect reply("list") == ""
+  })
+}
+
+// Opening the store takes three syncs, so the fourth is the first step's.
+table BadDisk | fault: scenarios.DiskFault | verdict: Str {
+  full        | :full                      | "the step wasn't saved"
+  cant_sync   | :error_after(3)            | "see the sheet for whether the step was saved"
+}
+
+test "a script stops at a failed disk, even if the line has `try`" with scenarios {
+  disk = each(BadDisk.all)
+  with_day_shift(() => {
+    before = reply("sheet")
+    set_disk_fault(disk.fault)
+    result = run_command("plant run", input: "try ann: hand-over pump --to bob\nsheet")
+    expect result.exit_code == 3 and result.stdout == ""
+    expect result.stderr.starts_with("handover: line 1: {disk.verdict}: ")
+
+    set_disk_fault(:ok)
+    expect reply("sheet") == before
+  })
+}
+
+test "a script stops when a reply is lost, even if the line has `try`" with scenarios {
+  with_day_shift(() => {
+    process = start_command("plant --as ann run")
+    process.close_output()
+    process.type_text("try commit-part pump order\nabort pump\n")
+    process.close_input()
+    expect process.wait_for_exit(5s) == 3
+    expect process.stderr().starts_with("handover: line 1: the command ran, but its reply was lost")
+    expect reply("list") == `order "new seal"`
+    expect reply("check pump @1 @2") == "pump: @1 @2 can commit early"
   })
 }
