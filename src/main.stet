@@ -6,6 +6,7 @@ import server/wal
 import ./commands { Command, Word }
 import ./desk
 import ./script
+import ./state { State }
 import ./steps { Refusal }
 import ./storage { Storage }
 import ./wording
@@ -13,6 +14,10 @@ import ./wording
 // Once a step couldn't be saved, the state in memory is ahead of the files. No command runs on it,
 // whether or not a script's line begins with `try`.
 claim before desk.execute(_, _, _) { wal.BlockingLog.append never failed }
+
+// The store changes only by a step that's being saved, or by one that was.
+claim never uses State.apply except [Storage.apply, storage.replay]
+claim never uses wal.BlockingLog.append except [Storage.apply]
 
 // Keeps documents in transactions that outlive restarts, and can be split and handed over.
 data Options {

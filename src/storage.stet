@@ -47,7 +47,19 @@ fn recover(folder: Path) -> Storage {
   Storage { state, log, lock }
 }
 
+// Returning false keeps the store from opening.
 fn replay(edit state: State, encoded: [u8]) -> Bool {
+  // No record is skipped: one that can't be read, or that the rules refuse, stops the replay.
+  claim result == match bytes.try_decode<Record>(encoded) {
+    some(:step(_)) => State.apply returned _
+    some(:checkpoint(_)) => true
+    none => false
+  }
+
+  // A step is made just as it was saved, and a checkpoint replaces all that came before it.
+  claim before State.apply(_, step) { bytes.try_decode<Record>(encoded) == Record.step(step) }
+  claim if bytes.try_decode<Record>(encoded) is some(:checkpoint(saved)) { state == saved }
+
   record = bytes.try_decode<Record>(encoded) else return false
   match take record {
     :step(step) => state.apply(step) catch _ { return false }
@@ -62,7 +74,8 @@ fn replay(edit state: State, encoded: [u8]) -> Bool {
 pub fn Storage.apply(edit self, step: Step) {
   claim if succeeds { wal.BlockingLog.append returned _ }
   claim wal.BlockingLog.append.calls.size <= 1
-  claim before wal.BlockingLog.append(_, _) { State.apply returned _ }
+  claim before wal.BlockingLog.append(_, _) { State.apply(_, step) returned _ }
+  claim before wal.BlockingLog.append(_, record) { record == bytes.encode(Record.step(step)) }
 
   @state.apply(step)
   @log.append(bytes.encode(Record.step(step)))

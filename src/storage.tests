@@ -51,6 +51,33 @@ test "a damaged log is refused, and isn't read as a shorter one" {
   expect open("plant") fails error.Error { cause: :damaged, .. }
 }
 
+// These have good checksums, so only the replay can object to them.
+fn step_record(operator: Str, action: Action) -> List<u8> {
+  bytes.encode(Record.step(Step { operator, transaction: "pump", action, at: Clock.now() }))
+}
+
+test "a saved step that's refused or can't be read isn't skipped, and isn't removed" {
+  bad = each(step_record("cy", :commit), step_record("ann", :commit_part(Set.of([9]))), [0xff])
+  var records: List<List<u8>> = [step_record("ann", :begin), bad]
+  if each(false, true) {
+    records.push(step_record("ann", :write("order", "new seal")))
+  }
+
+  var storage = create("plant")
+  for record in records { storage.log.append(record) }
+  _ = take storage
+
+  expect open("plant") fails error.Error { cause: :damaged, .. }
+  expect create("plant") fails error.Error { cause: :damaged, .. }
+  var kept = List<List<u8>>()
+  wal.read("plant", log_name, record => {
+    kept.push(record)
+    true
+  })
+
+  expect kept == records
+}
+
 // The log sets room aside by writing zeros, which don't count.
 fn bytes_in(folder: Path) -> Int {
   io.list_names(folder).map(name => io.read("{folder}/{name}").count(byte => byte != 0)).sum()
