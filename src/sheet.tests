@@ -51,3 +51,34 @@ test "the sheet lists owners, edits, locks and history" {
         1970-01-01 16:00 UTC  cy split @4 (order) from pump into seal for bob
     """
 }
+
+test "a join lists both histories in the order of their steps, even if the clock was set back" {
+  var state = State()
+  steps: List<(Duration, Text, Text, Action)> = [
+    (9h + 5m, "ann", "pump", :begin),
+    (9h + 10m, "bob", "fan", :begin),
+    (9h + 15m, "ann", "pump", :write("order", "new seal")),
+    (9h + 20m, "ann", "pump", :write("log", "quiet")),
+    (9h + 25m, "ann", "pump", :commit_part(Set.of([2, 1]))),
+    (8h + 30m, "bob", "fan", :hand_over("ann", Set())),
+    (47h + 59m, "ann", "fan", :join("pump")),
+  ]
+  for (elapsed, operator, transaction, action) in steps {
+    state.apply(Step { operator, transaction, action, at: Moment.epoch() + elapsed })
+  }
+
+  expect lines(state).join("\n") == """
+    HANDOVER SHEET
+
+    Owner  Transaction  Open edits
+    ann    fan          0
+
+    fan, owned by ann
+      History
+        1970-01-01 09:05 UTC  ann began pump
+        1970-01-01 09:10 UTC  bob began fan
+        1970-01-01 09:25 UTC  ann committed @1 (order), @2 (log) from pump
+        1970-01-01 08:30 UTC  bob handed fan to ann
+        1970-01-02 23:59 UTC  ann joined pump into fan
+    """
+}
