@@ -1,0 +1,33 @@
+// Opens stores that an earlier build wrote. Saved steps are replayed by today's rules, so a change
+// of rule could refuse open work, or change what its edits read, locked or committed.
+//
+// Never make these files again with a later build, since that's the change that they're here to
+// catch. For a new kind of step, add another folder. Only new wording may change an .out file.
+//
+// The build of commit b257312 made old_stores/first/, by running day.txt and then evening.txt.
+// steps/ has only those steps. In checkpoint/, a filler transaction was begun and aborted between
+// the two until the log made a checkpoint. The .out files are what that build then printed.
+import server/scenarios { CommandResult, run_command, write_file }
+import ./main
+
+const only_steps = embed "old_stores/first/steps/"
+const with_checkpoint = embed "old_stores/first/checkpoint/"
+const old_sheet: Str = embed "old_stores/first/sheet.out"
+const old_list: Str = embed "old_stores/first/list.out"
+const night_shift: Str = embed "old_stores/first/night.txt"
+const night_replies: Str = embed "old_stores/first/night.out"
+
+fn with_old_store(files: [(Str, [u8])], scene: fn()) {
+  scenarios.run(main.main, autostart: false, () => {
+    for (name, contents) in files { write_file("plant/{name}", contents) }
+    scene()
+  })
+}
+
+test "an earlier build's store has the same work, and that work can be finished" with scenarios {
+  with_old_store(if each(false, true) { with_checkpoint } else { only_steps }, () => {
+    expect run_command("plant sheet") == CommandResult { stdout: old_sheet }
+    expect run_command("plant list") == CommandResult { stdout: old_list }
+    expect run_command("plant run", input: night_shift) == CommandResult { stdout: night_replies }
+  })
+}
