@@ -2,9 +2,9 @@
 import bytes { Bytes }
 import ./dependencies { Purpose }
 import ./early_commit
-import ./edits { Document, Edits, Number, Operator, clash, in_order, is_self_contained }
+import ./edits { Document, Edit, Edits, Number, Operator, clash, in_order, is_self_contained }
 import ./locks { Locks, fewer_stay_compatible, is_within }
-import ./steps { Name, Refusal, Step, commits, holder_after }
+import ./steps { Name, Refusal, Step, commits, holder_after, reader_after }
 import ./work { Work }
 
 pub data Transaction { owner: Operator, work: Work }
@@ -66,6 +66,10 @@ pub fn Store.text_seen_by(self, name: Str, document: Str) -> Text? {
   }
 }
 
+spec fn Store.has_unused_read(self, name: Name, document: Document) -> Bool {
+  @open.get(name) is some(transaction) and transaction.work.unused_reads.has(document)
+}
+
 pub fn Store.apply(edit self, step: Step) {
   // A step that's refused changes nothing.
   claim if fails { identical(self, old self) }
@@ -108,6 +112,44 @@ pub fn Store.apply(edit self, step: Step) {
       and after.owner == to
       and every number, change in (old @open)[step.transaction].work.edits {
         committing.has(number) or identical(after.work.edits.get(number), change)
+      }
+  }
+
+  // A read is recorded, as one that no edit has used yet.
+  claim if succeeds and step.action is :read(documents) {
+    every document in documents { @has_unused_read(step.transaction, document) }
+  }
+
+  // It lasts until its transaction's next edit, release or end. So it lasts through a partial
+  // commit, a handover, a split and a join.
+  claim if succeeds {
+    every name, before in old @open {
+      every document in before.work.unused_reads {
+        if reader_after(step, name) is some(reader) { @has_unused_read(reader, document) }
+      }
+    }
+  }
+
+  // No other read is recorded or kept.
+  claim if succeeds {
+    every name, after in @open {
+      every document in after.work.unused_reads {
+        (name == step.transaction and step.action is :read(documents) and documents.has(document))
+          or any reader, before in old @open {
+            reader_after(step, reader) == name and before.work.unused_reads.has(document)
+          }
+      }
+    }
+  }
+
+  // A new edit is the newest, has the text that was given, and takes all of the unused reads.
+  claim if succeeds and step.action is :write(document, text) {
+    @last_number == old @last_number + 1
+      and @open[step.transaction].work.edits.get(@last_number) == Edit {
+        author: step.operator,
+        document,
+        text,
+        reads: (old @open)[step.transaction].work.unused_reads,
       }
   }
 
@@ -215,6 +257,9 @@ fn Store.commit_part(edit self, name: Str, part: Set<Number>) {
     other_name == name or identical(@open.get(other_name), other)
   }
 
+  claim every other_name: Name { @open.has(other_name) == (old @open).has(other_name) }
+  claim identical(@open[name].work.unused_reads, (old @open)[name].work.unused_reads)
+
   // Nothing of the rest is committed with the part.
   claim every document: Document {
     @documents.get(document) == (old @documents).get(document)
@@ -237,6 +282,18 @@ fn Store.split(edit self, name: Str, part: Set<Number>, into: Str, owner: Str) {
 
   claim every other_name, other in old @open {
     other_name == name or identical(@open.get(other_name), other)
+  }
+
+  claim if succeeds {
+    every other_name: Name {
+      @open.has(other_name) == ((old @open).has(other_name) or other_name == into)
+    }
+  }
+
+  claim if succeeds {
+    not (old @open).has(into)
+      and @open[into].work.unused_reads.is_empty()
+      and identical(@open[name].work.unused_reads, (old @open)[name].work.unused_reads)
   }
 
   if @open.has(into) { fail Refusal.already_open(into) }

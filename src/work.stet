@@ -32,6 +32,7 @@ pub fn Work.note_reads(edit self, documents: [Document]) {
 // Forgets the reads that no edit has used, and gives up the locks that only they needed.
 pub fn Work.release_reads(edit self) {
   claim identical(@edits, old @edits) and is_within(@locks, old @locks)
+  claim @unused_reads.is_empty()
 
   self = Work.of(@edits, Set())
 }
@@ -65,6 +66,7 @@ pub fn Work.divided(self, part: Set<Number>) -> (Work, Work) {
   }
 
   claim is_within(result.0.locks, @locks) and is_within(result.1.locks, @locks)
+  claim result.0.unused_reads.is_empty() and identical(result.1.unused_reads, @unused_reads)
 
   (
     Work.of(@edits.filter((number, _) => part.has(number)), Set()),
@@ -75,6 +77,11 @@ pub fn Work.divided(self, part: Set<Number>) -> (Work, Work) {
 pub fn Work.absorb(edit self, other: Work) {
   claim every number: Number {
     identical(@edits.get(number), other.edits.get(number) else (old @edits).get(number))
+  }
+
+  claim every document: Document {
+    @unused_reads.has(document)
+      == ((old @unused_reads).has(document) or other.unused_reads.has(document))
   }
 
   claim every document in @locks.reads {
