@@ -46,12 +46,3 @@ pub spec fn holder_after(step: Step, holder: Name, number: Number) -> Name {
     else => holder
   }
 }
-
-// The transaction that a step leaves `holder`'s unused reads in, unless it uses them or drops them.
-pub spec fn reader_after(step: Step, holder: Name) -> Name? {
-  match step.action {
-    :write(_, _) | :release_reads | :commit | :abort if holder == step.transaction => none
-    :join(other) if holder == other => step.transaction
-    else => holder
-  }
-}

@@ -4,7 +4,7 @@ import ./dependencies { Purpose }
 import ./early_commit
 import ./edits { Document, Edit, Edits, Number, Operator, clash, in_order, is_self_contained }
 import ./locks { Locks, fewer_stay_compatible, is_within }
-import ./steps { Name, Refusal, Step, commits, holder_after, reader_after }
+import ./steps { Name, Refusal, Step, commits, holder_after }
 import ./work { Work }
 
 pub data Transaction { owner: Operator, work: Work }
@@ -46,6 +46,17 @@ pub proof fn transactions_are_independent(store: Store) {
   }
 }
 
+// No transaction has an edit to a document that another has read or written.
+pub proof fn no_edit_disturbs_another(store: Store) {
+  claim every name, one in store.open {
+    every other_name, other in store.open {
+      every _, theirs in other.work.edits {
+        name == other_name or not one.work.relies_on(theirs.document)
+      }
+    }
+  }
+}
+
 // Any share of a transaction's locks conflicts with no other transaction.
 proof fn may_hold_fewer(store: Store, name: Str, fewer: Locks) {
   require store.open.get(name) is some(holder) and is_within(fewer, holder.work.locks)
@@ -59,6 +70,15 @@ pub fn Store.new() -> Store { Store { documents: Map(), open: Map(), last_number
 
 // Returns a document as a transaction sees it, which includes that transaction's own edits.
 pub fn Store.text_seen_by(self, name: Str, document: Str) -> Text? {
+  // It sees its own newest edit, or else the committed text, and never another's open work.
+  spec edits = @open[name].work.edits
+  claim result == @documents.get(document) or any _, change in edits { change.document == document }
+  claim every number, change in edits {
+    change.document != document
+      or result == change.text
+      or any later, other in edits { later > number and other.document == document }
+  }
+
   if @open[name].work.latest(document) is some(change) {
     change.text
   } else {
@@ -68,6 +88,17 @@ pub fn Store.text_seen_by(self, name: Str, document: Str) -> Text? {
 
 spec fn Store.has_unused_read(self, name: Name, document: Document) -> Bool {
   @open.get(name) is some(transaction) and transaction.work.unused_reads.has(document)
+}
+
+spec fn Store.has_unused_read_after(self, step: Step, name: Name, document: Document) -> Bool {
+  had = @has_unused_read(name, document)
+  if name != step.transaction { return had and step.action != :join(name) }
+  match step.action {
+    :read(documents) => had or documents.has(document)
+    :join(other) => had or @has_unused_read(other, document)
+    :commit_part(_) | :hand_over(_, _) | :split(_, _, _) => had
+    :begin | :release_reads | :write(_, _) | :commit | :abort => false
+  }
 }
 
 pub fn Store.apply(edit self, step: Step) {
@@ -106,6 +137,40 @@ pub fn Store.apply(edit self, step: Step) {
   claim step.action is :commit | :commit_part(_) | :hand_over(_, _)
     or identical(@documents, old @documents)
 
+  // A committed edit reaches its document, unless a newer edit to it is committed in the same step.
+  claim if succeeds and (old @open).get(step.transaction) is some(before) {
+    every number, change in before.work.edits {
+      if commits(step.action, number) {
+        @documents.get(change.document) == change.text or any later, other in before.work.edits {
+          later > number and commits(step.action, later) and other.document == change.document
+        }
+      }
+    }
+  }
+
+  // No other document changes. So, by `no_edit_disturbs_another`, nobody else changes one that my
+  // open work has read or written.
+  claim every document: Document {
+    @documents.get(document) == (old @documents).get(document)
+      or any number, change in (old @open)[step.transaction].work.edits {
+        commits(step.action, number) and change.document == document
+      }
+  }
+
+  // An edit that's committed or aborted is no longer open, and only a write makes a new one.
+  claim if succeeds {
+    every _, after in @open {
+      every number, _ in after.work.edits {
+        (step.action is :write(_, _) and number == @last_number)
+          or any holder, before in old @open {
+            before.work.edits.has(number)
+              and not (holder == step.transaction
+                and (commits(step.action, number) or step.action is :abort))
+          }
+      }
+    }
+  }
+
   // A handover gives the new owner every edit that it doesn't commit.
   claim if succeeds and step.action is :hand_over(to, committing) {
     @open.get(step.transaction) is some(after)
@@ -115,29 +180,12 @@ pub fn Store.apply(edit self, step: Step) {
       }
   }
 
-  // A read is recorded, as one that no edit has used yet.
-  claim if succeeds and step.action is :read(documents) {
-    every document in documents { @has_unused_read(step.transaction, document) }
-  }
-
-  // It lasts until its transaction's next edit, release or end. So it lasts through a partial
-  // commit, a handover, a split and a join.
+  // A read is recorded, and lasts until its transaction's next edit, release or end. So it lasts
+  // through a partial commit, a handover, a split and a join. No other read is recorded.
   claim if succeeds {
-    every name, before in old @open {
-      every document in before.work.unused_reads {
-        if reader_after(step, name) is some(reader) { @has_unused_read(reader, document) }
-      }
-    }
-  }
-
-  // No other read is recorded or kept.
-  claim if succeeds {
-    every name, after in @open {
-      every document in after.work.unused_reads {
-        (name == step.transaction and step.action is :read(documents) and documents.has(document))
-          or any reader, before in old @open {
-            reader_after(step, reader) == name and before.work.unused_reads.has(document)
-          }
+    every name: Name {
+      every document: Document {
+        @has_unused_read(name, document) == (old self).has_unused_read_after(step, name, document)
       }
     }
   }
@@ -186,6 +234,22 @@ fn Store.begin(edit self, name: Str, owner: Str) {
 }
 
 fn Store.read(edit self, name: Str, documents: [Document]) {
+  spec before = (old @open)[name]
+  claim if fails { identical(self, old self) }
+  claim every other: Name {
+    other == name or identical(@open.get(other), (old @open).get(other))
+  }
+
+  claim if succeeds {
+    @open.get(name) is some(after)
+      and after.owner == before.owner
+      and identical(after.work.edits, before.work.edits)
+      and every document: Document {
+        after.work.unused_reads.has(document)
+          == (before.work.unused_reads.has(document) or documents.has(document))
+      }
+  }
+
   for other_name, other in @open {
     if other_name != name
         and documents.first_where(document => other.work.locks.blocks_read(document))
@@ -198,6 +262,25 @@ fn Store.read(edit self, name: Str, documents: [Document]) {
 }
 
 fn Store.write(edit self, name: Str, document: Document, text: Text?) {
+  spec before = (old @open)[name]
+  claim if fails { identical(self, old self) }
+  claim every other: Name {
+    other == name or identical(@open.get(other), (old @open).get(other))
+  }
+
+  claim if succeeds {
+    @last_number == old @last_number + 1
+      and @open.get(name) is some(after)
+      and after.owner == before.owner
+      and after.work.unused_reads.is_empty()
+      and after.work.edits.get(@last_number)
+        == Edit { author: before.owner, document, text, reads: before.work.unused_reads }
+      and every number: Number {
+        number == @last_number
+          or identical(after.work.edits.get(number), before.work.edits.get(number))
+      }
+  }
+
   for other_name, other in @open {
     if other_name != name and other.work.locks.blocks_write(document) {
       fail Refusal.locked(document, other_name, other.owner)
@@ -242,6 +325,7 @@ pub fn Store.divide(self, name: Str, part: Set<Number>, purpose: Purpose) -> (Wo
 
 fn Store.commit_part(edit self, name: Str, part: Set<Number>) {
   spec before = (old @open)[name].work.edits
+  claim if fails { identical(self, old self) }
   claim if succeeds { is_self_contained(before, part) }
   claim if succeeds {
     @open.get(name) is some(after) and every number: Number {
@@ -253,12 +337,21 @@ fn Store.commit_part(edit self, name: Str, part: Set<Number>) {
     }
   }
 
-  claim every other_name, other in old @open {
-    other_name == name or identical(@open.get(other_name), other)
+  claim every other: Name {
+    other == name or identical(@open.get(other), (old @open).get(other))
   }
 
-  claim every other_name: Name { @open.has(other_name) == (old @open).has(other_name) }
   claim identical(@open[name].work.unused_reads, (old @open)[name].work.unused_reads)
+
+  claim if succeeds {
+    every number, change in before {
+      if part.has(number) {
+        @documents.get(change.document) == change.text or any later, other in before {
+          later > number and part.has(later) and other.document == change.document
+        }
+      }
+    }
+  }
 
   // Nothing of the rest is committed with the part.
   claim every document: Document {
@@ -273,21 +366,24 @@ fn Store.commit_part(edit self, name: Str, part: Set<Number>) {
 }
 
 fn Store.split(edit self, name: Str, part: Set<Number>, into: Str, owner: Str) {
+  spec before = (old @open)[name].work.edits
+  claim if fails { identical(self, old self) }
   claim if succeeds {
-    every number, change in (old @open)[name].work.edits {
-      @open.get(if part.has(number) { into } else { name }) is some(holder)
-        and identical(holder.work.edits.get(number), change)
+    @open.get(into) is some(moved) and @open.get(name) is some(rest) and every number: Number {
+      if part.has(number) {
+        identical(moved.work.edits.get(number), before.get(number))
+          and not rest.work.edits.has(number)
+      } else {
+        identical(rest.work.edits.get(number), before.get(number))
+          and not moved.work.edits.has(number)
+      }
     }
   }
 
-  claim every other_name, other in old @open {
-    other_name == name or identical(@open.get(other_name), other)
-  }
-
-  claim if succeeds {
-    every other_name: Name {
-      @open.has(other_name) == ((old @open).has(other_name) or other_name == into)
-    }
+  claim every other: Name {
+    other == name
+      or (succeeds and other == into)
+      or identical(@open.get(other), (old @open).get(other))
   }
 
   claim if succeeds {
@@ -318,6 +414,22 @@ fn split_refusal(name: Str, work: Work, part: Set<Number>) -> Refusal {
 }
 
 fn Store.join(edit self, name: Str, other_name: Str) {
+  claim if fails { identical(self, old self) }
+  claim if succeeds {
+    name != other_name
+      and not @open.has(other_name)
+      and @open.get(name) is some(joined)
+      and every document: Document {
+        joined.work.unused_reads.has(document)
+          == ((old @open)[name].work.unused_reads.has(document)
+            or (old @open)[other_name].work.unused_reads.has(document))
+      }
+  }
+
+  claim every third: Name {
+    third == name or third == other_name or identical(@open.get(third), (old @open).get(third))
+  }
+
   if name == other_name { fail Refusal.joins_itself }
   other = @open[other_name]
   @open[name].work.absorb(other.work)

@@ -17,6 +17,11 @@ pub Work is Bytes
 
 pub fn Work.new() -> Work { Work { edits: Map(), unused_reads: Set(), locks: Locks {} } }
 
+pub spec fn Work.relies_on(self, document: Document) -> Bool {
+  @unused_reads.has(document)
+    or any _, change in @edits { change.document == document or change.reads.has(document) }
+}
+
 // Holds just the locks that these edits and reads need.
 fn Work.of(take edits: Edits, take unused_reads: Set<Document>) -> Work {
   var locks = Locks.of(edits)
@@ -40,6 +45,7 @@ pub fn Work.release_reads(edit self) {
 pub fn Work.add(edit self, number: Number, author: Operator, document: Document, text: Text?) {
   // The edit records all that was read for it.
   claim @edits.get(number) == Edit { author, document, text, reads: old @unused_reads }
+  claim @unused_reads.is_empty()
 
   change = Edit { author, document, text, reads: replace(edit @unused_reads, Set()) }
   @locks.writes.add(document)
@@ -48,6 +54,13 @@ pub fn Work.add(edit self, number: Number, author: Operator, document: Document,
 
 // Returns the newest edit to a document.
 pub fn Work.latest(self, document: Str) -> read Edit? {
+  claim (result is none) == every _, change in @edits { change.document != document }
+  claim every number, change in @edits {
+    change.document != document
+      or result == change
+      or any later, other in @edits { later > number and other.document == document }
+  }
+
   if not @locks.writes.has(document) { return none }
   numbers =
     @edits.filter_map((number, change) => if change.document == document { number } else { none })
