@@ -51,6 +51,12 @@ pub fn Locks.blocks_write(self, document: Str) -> Bool {
 
 // Whether two different transactions may hold these locks at the same time.
 pub fn Locks.is_compatible(self, other: Locks) -> Bool {
+  // The store's own rule on locks calls this, so here is what it means.
+  claim result
+    == ((every document in @writes {
+      not other.writes.has(document) and not other.reads.has(document)
+    }) and every document in other.writes { not @reads.has(document) })
+
   (@writes.all(document => not other.blocks_write(document)))
     and @reads.all(document => not other.blocks_read(document))
 }

@@ -101,7 +101,58 @@ spec fn Store.has_unused_read_after(self, step: Step, name: Name, document: Docu
   }
 }
 
+// It's none if no such transaction is open.
+pub spec fn Store.owner_of(self, name: Name) -> Operator? {
+  if @open.get(name) is some(transaction) { transaction.owner } else { none }
+}
+
+pub spec fn Store.owner_after(self, step: Step, name: Name) -> Operator? {
+  match step.action {
+    :begin if name == step.transaction => step.operator
+    :hand_over(to, _) if name == step.transaction => to
+    :split(_, into, owner) if name == into => owner
+    :join(other) if name == other => none
+    :commit | :abort if name == step.transaction => none
+    else => @owner_of(name)
+  }
+}
+
+spec fn Store.may_read(self, name: Name, documents: [Document]) -> Bool {
+  every other_name, other in @open {
+    other_name == name or every document in documents { not other.work.locks.writes.has(document) }
+  }
+}
+
+spec fn Store.may_write(self, name: Name, document: Document) -> Bool {
+  every other_name, other in @open {
+    other_name == name
+      or not (other.work.locks.writes.has(document) or other.work.locks.reads.has(document))
+  }
+}
+
+spec fn Store.allows(self, step: Step) -> Bool {
+  name = step.transaction
+  transaction = @open.get(name) else return step.action is :begin
+  transaction.owner == step.operator and match step.action {
+    :begin => false
+    :read(documents) => @may_read(name, documents)
+    :write(document, _) => @may_write(name, document)
+    :commit_part(part) | :hand_over(_, part) => transaction.work.may_commit(part)
+    :split(part, into, _) => not @open.has(into) and transaction.work.may_split_off(part)
+    :join(other) => other != name and @owner_of(other) == step.operator
+    :release_reads | :commit | :abort => true
+  }
+}
+
 pub fn Store.apply(edit self, step: Step) {
+  // Every step that the rules allow is accepted, and no other.
+  claim succeeds == (old self).allows(step)
+
+  // A transaction opens, closes or changes hands only as the step says.
+  claim if succeeds {
+    every name: Name { @owner_of(name) == (old self).owner_after(step, name) }
+  }
+
   // A step that's refused changes nothing.
   claim if fails { identical(self, old self) }
 
@@ -235,6 +286,7 @@ fn Store.begin(edit self, name: Str, owner: Str) {
 
 fn Store.read(edit self, name: Str, documents: [Document]) {
   spec before = (old @open)[name]
+  claim succeeds == (old self).may_read(name, documents)
   claim if fails { identical(self, old self) }
   claim every other: Name {
     other == name or identical(@open.get(other), (old @open).get(other))
@@ -263,6 +315,7 @@ fn Store.read(edit self, name: Str, documents: [Document]) {
 
 fn Store.write(edit self, name: Str, document: Document, text: Text?) {
   spec before = (old @open)[name]
+  claim succeeds == (old self).may_write(name, document)
   claim if fails { identical(self, old self) }
   claim every other: Name {
     other == name or identical(@open.get(other), (old @open).get(other))
@@ -301,11 +354,8 @@ fn Store.commit(edit self, name: Str) {
 pub fn Store.divide(self, name: Str, part: Set<Number>, purpose: Purpose) -> (Work, Work) {
   require @open.has(name)
 
-  // An early commit is refused only if it names an edit that isn't there, or depends on the rest.
-  spec edits = @open[name].work.edits
-  claim if purpose is :commit {
-    succeeds == (is_self_contained(edits, part) and every number in part { edits.has(number) })
-  }
+  claim if purpose is :commit { succeeds == @open[name].work.may_commit(part) }
+  claim if purpose is :split { succeeds == @open[name].work.may_split_off(part) }
 
   work = @open[name].work
   for number in part {
@@ -325,8 +375,9 @@ pub fn Store.divide(self, name: Str, part: Set<Number>, purpose: Purpose) -> (Wo
 
 fn Store.commit_part(edit self, name: Str, part: Set<Number>) {
   spec before = (old @open)[name].work.edits
+  claim succeeds == (old @open)[name].work.may_commit(part)
   claim if fails { identical(self, old self) }
-  claim if succeeds { is_self_contained(before, part) }
+  claim @owner_of(name) == (old self).owner_of(name)
   claim if succeeds {
     @open.get(name) is some(after) and every number: Number {
       if part.has(number) {
@@ -367,6 +418,7 @@ fn Store.commit_part(edit self, name: Str, part: Set<Number>) {
 
 fn Store.split(edit self, name: Str, part: Set<Number>, into: Str, owner: Str) {
   spec before = (old @open)[name].work.edits
+  claim succeeds == (not (old @open).has(into) and (old @open)[name].work.may_split_off(part))
   claim if fails { identical(self, old self) }
   claim if succeeds {
     @open.get(into) is some(moved) and @open.get(name) is some(rest) and every number: Number {
@@ -387,7 +439,8 @@ fn Store.split(edit self, name: Str, part: Set<Number>, into: Str, owner: Str) {
   }
 
   claim if succeeds {
-    not (old @open).has(into)
+    @owner_of(into) == owner
+      and @owner_of(name) == (old self).owner_of(name)
       and @open[into].work.unused_reads.is_empty()
       and identical(@open[name].work.unused_reads, (old @open)[name].work.unused_reads)
   }
@@ -414,11 +467,12 @@ fn split_refusal(name: Str, work: Work, part: Set<Number>) -> Refusal {
 }
 
 fn Store.join(edit self, name: Str, other_name: Str) {
+  claim succeeds == (name != other_name)
   claim if fails { identical(self, old self) }
   claim if succeeds {
-    name != other_name
-      and not @open.has(other_name)
+    not @open.has(other_name)
       and @open.get(name) is some(joined)
+      and joined.owner == (old @open)[name].owner
       and every document: Document {
         joined.work.unused_reads.has(document)
           == ((old @open)[name].work.unused_reads.has(document)

@@ -1,6 +1,6 @@
 // The unfinished edits of one transaction, kept together with their locks.
 import bytes { Bytes }
-import ./edits { Document, Edit, Edits, Number, Operator }
+import ./edits { Document, Edit, Edits, Number, Operator, clash, is_self_contained }
 import ./locks { Locks, covers, is_within }
 
 pub type Work {
@@ -22,6 +22,42 @@ pub spec fn Work.relies_on(self, document: Document) -> Bool {
     or any _, change in @edits { change.document == document or change.reads.has(document) }
 }
 
+pub spec fn Work.has_no_spare_lock(self) -> Bool {
+  (every document in @locks.writes {
+    any _, change in @edits { change.document == document }
+  })
+    and every document in @locks.reads {
+      @unused_reads.has(document) or any _, change in @edits { change.reads.has(document) }
+    }
+}
+
+pub spec fn Work.may_commit(self, part: Set<Number>) -> Bool {
+  (every number in part { @edits.has(number) }) and is_self_contained(@edits, part)
+}
+
+pub spec fn Work.may_split_off(self, part: Set<Number>) -> Bool {
+  (every number in part { @edits.has(number) }) and @is_separable(part)
+}
+
+// Neither side depends on the other, and the part has no edit to what was read for the next one.
+pub spec fn Work.is_separable(self, part: Set<Number>) -> Bool {
+  every number, moved in @edits {
+    if part.has(number) {
+      not @unused_reads.has(moved.document)
+        and every other, left in @edits { part.has(other) or not clash(moved, left) }
+    }
+  }
+}
+
+// The locks of two pieces of work conflict just where the work itself does.
+proof fn locks_conflict_as_work_does(part: Work, rest: Work) {
+  require part.has_no_spare_lock(), rest.has_no_spare_lock(), part.unused_reads.is_empty()
+  claim part.locks.is_compatible(rest.locks) == every _, moved in part.edits {
+    not rest.unused_reads.has(moved.document)
+      and every _, left in rest.edits { not clash(moved, left) }
+  }
+}
+
 // Holds just the locks that these edits and reads need.
 fn Work.of(take edits: Edits, take unused_reads: Set<Document>) -> Work {
   var locks = Locks.of(edits)
@@ -37,7 +73,7 @@ pub fn Work.note_reads(edit self, documents: [Document]) {
 // Forgets the reads that no edit has used, and gives up the locks that only they needed.
 pub fn Work.release_reads(edit self) {
   claim identical(@edits, old @edits) and is_within(@locks, old @locks)
-  claim @unused_reads.is_empty()
+  claim @unused_reads.is_empty() and @has_no_spare_lock()
 
   self = Work.of(@edits, Set())
 }
@@ -79,12 +115,14 @@ pub fn Work.divided(self, part: Set<Number>) -> (Work, Work) {
   }
 
   claim is_within(result.0.locks, @locks) and is_within(result.1.locks, @locks)
+  claim result.0.has_no_spare_lock() and result.1.has_no_spare_lock()
+  claim result.0.locks.is_compatible(result.1.locks) == @is_separable(part)
   claim result.0.unused_reads.is_empty() and identical(result.1.unused_reads, @unused_reads)
 
-  (
-    Work.of(@edits.filter((number, _) => part.has(number)), Set()),
-    Work.of(@edits.filter((number, _) => not part.has(number)), @unused_reads),
-  )
+  chosen = Work.of(@edits.filter((number, _) => part.has(number)), Set())
+  rest = Work.of(@edits.filter((number, _) => not part.has(number)), @unused_reads)
+  proof locks_conflict_as_work_does(chosen, rest)
+  (chosen, rest)
 }
 
 pub fn Work.absorb(edit self, other: Work) {
