@@ -1,6 +1,8 @@
 // Compares the store with a slow model, which has no locks: it searches one list of open edits.
 import bytes
 import random
+import ./dependencies { Extra }
+import ./state { State }
 import ./steps { Action, Step }
 import ./store { Store }
 
@@ -15,6 +17,8 @@ data Model {
   edits: List<OpenEdit> = [],
   unused: List<UnusedRead> = [],
   edits_made: Int = 0,
+  steps: List<Step> = [],                  // All that were accepted.
+  histories: Map<Text, Set<Int>> = Map(),  // These are positions in `steps`.
 }
 
 fn OpenEdit.touches(self, document: Str) -> Bool {
@@ -135,6 +139,76 @@ fn Model.apply(edit self, step: Step) -> Bool {
   true
 }
 
+// A history has the steps that shaped the transaction, or any that its work came from.
+fn Model.remember(edit self, step: Step) {
+  name = step.transaction
+  if step.action is :begin { @histories[name] = Set() }
+  if step.action is not :read(_) | :release_reads | :write(_, _) {
+    @histories[name].add(@steps.size)
+  }
+
+  if step.action is :split(_, into, _) { @histories[into] = copy @histories[name] }
+  if step.action is :join(other) { @histories[name] = @histories[name].union(@histories[other]) }
+  @steps.push(step)
+}
+
+fn Model.accepts(self, step: Step) -> Bool {
+  var trial = copy self
+  trial.apply(step)
+}
+
+fn with_part(step: Step, part: Set<Int>) -> Step {
+  action: Action = match step.action {
+    :commit_part(_) => :commit_part(part)
+    :hand_over(to, _) => :hand_over(to, part)
+    :split(_, into, owner) => :split(part, into, owner)
+    else => panic("only a step with a part can need extras")
+  }
+
+  Step { ..step, action }
+}
+
+// The refused step is accepted with the extras, but not if one is left out, and each reason is
+// true.
+fn Model.check_suggestion(self, step: Step, extras: [Extra]) {
+  :commit_part(part) | :hand_over(_, part) | :split(part, _, _) =
+    step.action else panic("only a step with a part can need extras")
+  whole = part.union(Set.of(extras.map(extra => extra.number)))
+  expect not extras.is_empty() and whole.size == part.size + extras.size
+  expect @accepts(with_part(step, whole))
+  for extra in extras {
+    expect not @accepts(with_part(step, whole.filter(number => number != extra.number)))
+
+    link = extra.link
+    expect link.earlier < link.later and [link.earlier, link.later].has(extra.number)
+    expect whole.has(link.earlier) and whole.has(link.later)
+    (earlier, later) = (@numbered(link.earlier), @numbered(link.later))
+    expect match link.cause {
+      :read_its_text => earlier.document == link.document
+        and later.saw.has(Sighting { document: link.document, text: earlier.text })
+      :overwrote_it => earlier.document == link.document and later.document == link.document
+      :replaced_what_it_read =>
+        earlier.documents_read().has(link.document) and later.document == link.document
+    }
+  }
+}
+
+fn Model.numbered(self, number: Int) -> OpenEdit {
+  @edits.first_where(change => change.number == number) else panic("that edit isn't open")
+}
+
+fn OpenEdit.documents_read(self) -> Set<Text> { Set.of(@saw.map(sighting => sighting.document)) }
+
+// A transaction has just the locks that its work needs, so the sheet shows no others.
+fn Model.check_locks(self, name: Str, store: Store) {
+  own = @edits.filter(change => change.holder == name)
+  seen = own.flat_map(change => change.saw)
+    + @unused.filter(unused => unused.holder == name).map(unused => unused.sighting)
+  locks = store.open[name].work.locks
+  expect locks.writes == Set.of(own.map(change => change.document))
+  expect locks.reads == Set.of(seen.map(sighting => sighting.document))
+}
+
 const operators: List<Text> = ["ann", "bob"]
 const names: List<Text> = ["pump", "fan", "seal"]
 const papers: List<Text> = ["permit", "isolation", "order", "log", "rules", "tags"]
@@ -142,6 +216,7 @@ const papers: List<Text> = ["permit", "isolation", "order", "log", "rules", "tag
 fn one_of(edit rng: random.Rng, choices: [Text]) -> Text { choices[rng.below(choices.size)] }
 
 // Most steps come from the owner and name the transaction's own edits, so that work builds up.
+// Their times are in no order, since the clock may be set back.
 fn random_step(edit rng: random.Rng, model: Model) -> Step {
   transaction = one_of(edit rng, names)
   anyone = one_of(edit rng, operators)
@@ -163,30 +238,35 @@ fn random_step(edit rng: random.Rng, model: Model) -> Step {
     else => :abort
   }
 
-  Step { operator, transaction, action, at: Moment.epoch() }
+  Step { operator, transaction, action, at: Moment.epoch() + 1m * rng.below(1000) }
 }
 
 test "the store agrees with the model" (seed: u64) {
-  var rng = random.new(seed), store = Store(), model = Model {}
+  var rng = random.new(seed), state = State(), model = Model {}
   for _ in 0..150 {
     step = random_step(edit rng, model)
     was_accepted = {
-      store.apply(step)
+      state.apply(step)
       true
     } catch refusal {
-      if refusal is :needs_extras(extras) { expect not extras.is_empty() }
+      if refusal is :needs_extras(extras) { model.check_suggestion(step, extras) }
       false
     }
 
     expect was_accepted == model.apply(step)
+    if was_accepted { model.remember(step) }
     if rng.below(20) == 0 {
-      store = bytes.try_decode<Store>(bytes.encode(store)) else panic("a checkpoint can't be read")
+      state = bytes.try_decode<State>(bytes.encode(state)) else panic("a checkpoint can't be read")
     }
 
+    store = state.store
     expect store.documents == model.documents and store.open.size == model.owners.size
     for name, transaction in store.open {
       expect transaction.owner == model.owners[name]
       expect Set.of(transaction.work.edits.keys()) == model.numbers_of(name)
+      model.check_locks(name, store)
+      expect state.history.events_of(name).map(event => event.step)
+        == model.histories[name].keys().sorted().map(at => model.steps[at])
       for paper in papers {
         expect store.text_seen_by(name, paper) == model.text_seen_by(name, paper)
       }

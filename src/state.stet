@@ -13,6 +13,10 @@ pub fn State.new() -> State { State { store: Store(), history: History() } }
 pub fn State.apply(edit self, step: Step) {
   claim if fails { identical(self, old self) }
 
+  // The store makes this very step, once, and a refusal isn't hidden.
+  claim succeeds == Store.apply(_, step) returned _
+  claim Store.apply.calls.size == 1
+
   chosen = chosen_edits(@store, step)
   @store.apply(step)
   @history.record(step, chosen)
