@@ -90,3 +90,4 @@ fn was_utf8(text: Str) -> Bool { system.raw_name_bytes(text) == text.bytes }
 
 expect is_word("permit/7") and is_word("O'Brien") and is_word("Zoë")
 expect not is_word("") and not is_word("@7") and not is_word("a b") and not is_word("a\nb")
+expect not is_word("a\u{1b}b") and not is_word("a\u{202e}b")

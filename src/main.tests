@@ -1,5 +1,7 @@
 // These tests run the real main on a simulated machine. Each command is a restart.
-import server/scenarios { CommandResult, power_loss, run_command, set_disk_fault, start_command }
+import server/scenarios {
+  CommandResult, move_clock, power_loss, run_command, set_disk_fault, start_command,
+}
 
 // Runs a command that has to succeed, and returns what it printed.
 fn reply(arguments: Str) -> Text {
@@ -49,6 +51,42 @@ test "locks last until they're released or aborted" with scenarios {
     expect run_command("plant --as bob abort pump") == refused("pump belongs to ann")
     expect reply("--as ann abort pump") == "pump: dropped @1 @2 @3 and closed"
     expect reply("--as bob read fan permit") == "fan: permit doesn't exist"
+  })
+}
+
+test "every document that a command reads is locked, and goes with the next edit" with scenarios {
+  with_day_shift(() => {
+    _ = reply("--as bob begin fan")
+    _ = reply("--as ann read pump log order tags")
+    _ = reply("--as ann set pump report done")
+    for document in ["log", "tags"] {
+      expect run_command("plant --as bob set fan {document} x")
+        == refused("{document} is locked by pump, which belongs to ann")
+    }
+
+    expect run_command("plant check pump report")
+      == refused("@3 must go with this part\n  @4 read order as @3 left it")
+  })
+}
+
+test "names are compared exactly" with scenarios {
+  with_day_shift(() => {
+    expect run_command("plant --as Ann abort pump") == refused("pump belongs to ann")
+    expect run_command("plant run", input: "try Ann: abort pump").stdout
+      == "refused: pump belongs to ann\n"
+    expect run_command("plant --as ann abort Pump") == refused("no transaction called Pump is open")
+    expect reply("--as ann read pump Permit") == "pump: Permit doesn't exist"
+  })
+}
+
+test "the history has the time of each step, and not of its replay" with scenarios {
+  with_day_shift(() => {
+    move_clock(8h)
+    _ = reply("--as ann hand-over pump --to bob")
+    move_clock(24h)
+    expect reply("sheet").ends_with(
+      "2027-03-01 09:00 UTC  ann began pump\n    2027-03-01 17:00 UTC  ann handed pump to bob"
+    )
   })
 }
 
@@ -163,6 +201,8 @@ test "a script with a mistake doesn't start" with scenarios {
   with_day_shift(() => {
     expect run_command("plant run", input: "ann: commit pump\nann: dance")
       == CommandResult { exit_code: 2, stderr: "handover: line 2: unknown command dance\n" }
+    expect run_command("plant run", input: concat(["ann: commit pump\nget ", [0xff]]))
+      == CommandResult { exit_code: 2, stderr: "handover: the script isn't UTF-8\n" }
     expect reply("list") == ""
   })
 }

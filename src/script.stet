@@ -74,8 +74,28 @@ test "a mistake is reported with its line" {
     "ann: set pump order 'seal",
     "ann: dance",
     "run",
+    "init",
     "begin pump",
     "sheet --help",
   )
   expect parse("sheet\n{wrong}", none) fails Mistake { line_number: 2, .. }
 }
+
+test "a command that makes a step needs an operator" {
+  command = each(
+    "read pump log",
+    "release pump",
+    "set pump log quiet",
+    "delete pump log",
+    "commit pump",
+    "commit-part pump @1",
+    "hand-over pump --to bob",
+    "split pump @1 --into seal --to bob",
+    "join pump fan",
+    "abort pump",
+  )
+  expect parse(command, "ann").size == 1
+  expect parse(command, none) fails Mistake { line_number: 1, .. }
+}
+
+expect parse("check pump @1\nget log\nlist\nsheet", none).size == 4

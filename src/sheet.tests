@@ -82,3 +82,14 @@ test "a join lists both histories in the order of their steps, even if the clock
         1970-01-02 23:59 UTC  ann joined pump into fan
     """
 }
+
+test "an edit lists each one that it depends on directly, once" {
+  var state = State()
+  state.act(6, "ann", :begin)
+  state.act(6, "ann", :write("order", "new seal"))
+  state.act(6, "ann", :read(["permit"]))
+  state.act(6, "ann", :write("isolation", "breaker open"))
+  state.act(6, "ann", :read(["isolation", "order"]))
+  state.act(6, "ann", :write("permit", "draft"))
+  expect lines(state).filter(line => line.contains("depends")) == ["      depends on @1 @2"]
+}
