@@ -50,6 +50,27 @@ test "whatever fails, a step happens whole or not at all" with scenarios {
   with_day_shift(() => check_all_or_nothing(move.arguments, reads: views))
 }
 
+test "whatever fails, a handover that makes a checkpoint happens whole or not at all"
+    with scenarios {
+  set_time_limit(120s)
+
+  // The new owner's name takes the log past the size at which it makes a checkpoint.
+  line = "ann: hand-over pump --to {"b".repeat(66_000)} --commit isolation"
+  with_day_shift(() => check_all_or_nothing("plant run", input: line, reads: views))
+}
+
+test "a script keeps its turn until it ends" with scenarios {
+  relay = "ann: hand-over pump --to bob\nbob: abort pump"
+  with_day_shift(
+    () => check_concurrent(
+      "plant run",
+      "plant --as bob commit pump",
+      reads: views,
+      first_input: relay,
+    )
+  )
+}
+
 test "two commands at once act as if one ran after the other" with scenarios {
   set_time_limit(120s)
   (first, second) = (each(Move.all), each(Move.all))

@@ -51,6 +51,21 @@ test "a damaged log is refused, and isn't read as a shorter one" {
   expect open("plant") fails error.Error { cause: :damaged, .. }
 }
 
+test "a store that has lost either of its files is never taken for a new one" {
+  var storage = create("plant")
+  storage.log.set_checkpoint_size(each(1, checkpoint_bytes))
+  before = work_a_shift(storage)
+  lost = each("{log_name}.0", "{log_name}.1")
+  was_in_use = io.read("plant/{lost}").contains("draft")
+  io.remove("plant/{lost}")
+
+  if was_in_use {
+    expect open("plant") fails error.Error { cause: :damaged, .. }
+  } else {
+    expect open("plant").state == before
+  }
+}
+
 // These have good checksums, so only the replay can object to them.
 fn step_record(operator: Str, action: Action) -> List<u8> {
   bytes.encode(Record.step(Step { operator, transaction: "pump", action, at: Clock.now() }))
@@ -96,6 +111,19 @@ test "checkpoints keep the log short, and keep the open work" {
   expect bytes_in("plant") < 20_000
   Disk.restart(0)
   expect open("plant").state == before
+}
+
+test "a store that's opened for each step makes checkpoints too" {
+  var first = create("plant")
+  first.act(:begin)
+  _ = take first
+  for _ in 0..30 {
+    var storage = open("plant")
+    storage.act(:write("log", "x".repeat(10_000)))
+    storage.act(:commit_part(Set.of([storage.state.store.last_number])))
+  }
+
+  expect bytes_in("plant") < 100_000
 }
 
 // Remembers, through crashes, the edits that were reported as saved.

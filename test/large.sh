@@ -24,5 +24,14 @@ ann: hand-over outage --to bob --commit @$((edits / 2)) --with-extras
 SCRIPT
 [ "$("$PROGRAM" plant sheet | grep -c '^    @')" -eq $((edits / 2)) ]
 
+# Someone has read only the top of a sheet that's too long for a pipe. That holds up nobody.
+mkfifo pager
+"$PROGRAM" plant sheet > pager &
+exec 3< pager
+read -r _ <&3
+timeout 60 "$PROGRAM" plant get form/1 > /dev/null
+cat <&3 > /dev/null
+wait $!
+
 "$PROGRAM" plant --as bob commit outage > /dev/null
 [ "$("$PROGRAM" plant list | wc -l)" -eq "$edits" ]
