@@ -101,6 +101,22 @@ spec fn Store.has_unused_read_after(self, step: Step, name: Name, document: Docu
   }
 }
 
+spec fn Store.holds(self, name: Name, number: Number) -> Bool {
+  @open.get(name) is some(transaction) and transaction.work.edits.has(number)
+}
+
+spec fn Store.may_hold_after(self, step: Step, name: Name, number: Number) -> Bool {
+  had = @holds(name, number)
+  match step.action {
+    :split(part, into, _) if name == into => part.has(number) and @holds(step.transaction, number)
+    _ if name != step.transaction => had
+    :write(_, _) => had or number == @last_number + 1
+    :join(other) => had or @holds(other, number)
+    :abort => false
+    else => had and not commits(step.action, number)
+  }
+}
+
 // It's none if no such transaction is open.
 pub spec fn Store.owner_of(self, name: Name) -> Operator? {
   if @open.get(name) is some(transaction) { transaction.owner } else { none }
@@ -210,15 +226,8 @@ pub fn Store.apply(edit self, step: Step) {
 
   // An edit that's committed or aborted is no longer open, and only a write makes a new one.
   claim if succeeds {
-    every _, after in @open {
-      every number, _ in after.work.edits {
-        (step.action is :write(_, _) and number == @last_number)
-          or any holder, before in old @open {
-            before.work.edits.has(number)
-              and not (holder == step.transaction
-                and (commits(step.action, number) or step.action is :abort))
-          }
-      }
+    every name, after in @open {
+      every number, _ in after.work.edits { (old self).may_hold_after(step, name, number) }
     }
   }
 
@@ -478,6 +487,12 @@ fn Store.join(edit self, name: Str, other_name: Str) {
           == ((old @open)[name].work.unused_reads.has(document)
             or (old @open)[other_name].work.unused_reads.has(document))
       }
+  }
+
+  claim if succeeds {
+    every number, _ in @open[name].work.edits {
+      (old @open)[name].work.edits.has(number) or (old @open)[other_name].work.edits.has(number)
+    }
   }
 
   claim every third: Name {
