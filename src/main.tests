@@ -95,6 +95,7 @@ test "a wrong command exits with 2, and a missing store with 3" with scenarios {
     expect run_command("plant begin fan").exit_code == 2
     expect run_command("plant --as ann begin 'a fan'").exit_code == 2
     expect run_command("plant --as ann read pump").exit_code == 2
+    expect run_command("plnat run", input: "ann: begin fan").exit_code == 3
     expect run_command("plnat sheet") == CommandResult {
       exit_code: 3,
       stderr: "handover: can't open the store: there's no store in that folder, and `init` makes one\n",
