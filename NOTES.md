@@ -1,6 +1,10 @@
 # Notes
 
 ## Open questions
+- **Should a log file that has lost its end be refused?** Today it isn't, though other damage is. An
+  incomplete copy of a store opens as the store was at the cut, with earlier owners and without the
+  later commits. A kill or a power cut can't cause this. To notice it, each step would have to be
+  noted in a second file, which changes the store's layout and adds a write.
 - **What does an edit depend on?** Taken to be every earlier open edit that wrote what it read,
   wrote what it writes, or read what it writes. Without the last, the work that's handed over could
   rest on a reading that the committed part has already replaced.
@@ -22,6 +26,8 @@
 6. What I was told is done survives a kill or a power cut, and a step that's cut short happens whole
    or not at all.
 7. A step that's refused changes nothing.
+8. What I commit reaches the documents, and nothing else does.
+9. A later build opens my store with the same owners, edits, reads, locks and documents.
 
 ## Other rules
 - A step that meets a lock is refused at once, and names the holder. Nothing waits, so nothing deadlocks.
@@ -33,6 +39,7 @@
 - A transaction's history goes when it closes, and its name is then free. Edits' numbers aren't reused.
 - Names are one word that doesn't begin with `@`, and are compared exactly. Times are in UTC.
 - A script with a mistyped line doesn't start. One that's stopped later keeps the steps that it made.
+- `try` only gets a script past a refusal. A failed disk or a lost reply still stops it.
 - Runs take turns at a store, and a script keeps its turn until it ends.
 - A step may be saved just before a kill, and never reported. The sheet shows whether it was.
 - A store that's damaged isn't opened. Damage to its very last step looks like a kill, and drops that step.
