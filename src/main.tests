@@ -1,6 +1,7 @@
 // These tests run the real main on a simulated machine. Each command is a restart.
 import server/scenarios {
-  CommandResult, move_clock, power_loss, run_command, set_disk_fault, start_command,
+  CommandResult, move_clock, power_loss, read_file_bytes, run_command, set_disk_fault,
+  start_command, write_file,
 }
 
 // Runs a command that has to succeed, and returns what it printed.
@@ -99,6 +100,21 @@ test "a wrong command exits with 2, and a missing store with 3" with scenarios {
     expect run_command("plnat sheet") == CommandResult {
       exit_code: 3,
       stderr: "handover: can't open the store: there's no store in that folder, and `init` makes one\n",
+    }
+  })
+}
+
+test "a log that has lost its end doesn't give work back to its last owner" with scenarios {
+  with_day_shift(() => {
+    _ = reply("--as ann hand-over pump --to bob --commit order")
+    for path in ["plant/steps.0", "plant/steps.1"] {
+      contents = read_file_bytes(path) else panic("a log has two files")
+      if contents.find_bytes("bob") is some(at) { write_file(path, contents[..at]) }
+    }
+
+    for command in ["--as ann abort pump", "init", "sheet"] {
+      result = run_command("plant {command}")
+      expect result.exit_code == 3 and result.stdout == ""
     }
   })
 }
