@@ -66,6 +66,40 @@ test "a store that has lost either of its files is never taken for a new one" {
   }
 }
 
+type Damage = cut_short | zeroed_to_the_end | byte_changed | removed
+
+fn damage(path: Path, kind: Damage, place: Int) {
+  var contents = io.read(path)
+  used = (contents.find_last_where(byte => byte != 0) else return) + 1
+  at = place % used
+  match kind {
+    :cut_short => contents.truncate(at)
+    :zeroed_to_the_end => for i in at..used { contents[i] = 0 }
+    :byte_changed => contents[at] ^= 1
+    :removed => return io.remove(path)
+  }
+
+  io.save(path, contents)
+}
+
+test "after damage to any one file, a store has all its work or isn't opened" (place: u16) {
+  var storage = create("plant")
+  storage.log.set_checkpoint_size(each(1, checkpoint_bytes))
+  before = work_a_shift(storage)
+  names = io.list_names("plant")
+  damage("plant/{names[each(0..names.size)]}", each(Damage.all), place)
+
+  reopened = (if each(false, true) {
+    create("plant")
+  } else {
+    open("plant")
+  }) catch error.Error { cause: :damaged, .. } {
+    return
+  }
+
+  expect reopened.state == before
+}
+
 // These have good checksums, so only the replay can object to them.
 fn step_record(operator: Str, action: Action) -> List<u8> {
   bytes.encode(Record.step(Step { operator, transaction: "pump", action, at: Clock.now() }))
