@@ -1,10 +1,6 @@
 # Notes
 
 ## Open questions
-- **Should a log file that has lost its end be refused?** Today it isn't, though other damage is. An
-  incomplete copy of a store opens as the store was at the cut, with earlier owners and without the
-  later commits. A kill or a power cut can't cause this. To notice it, each step would have to be
-  noted in a second file, which changes the store's layout and adds a write.
 - **What does an edit depend on?** Taken to be every earlier open edit that wrote what it read,
   wrote what it writes, or read what it writes. Without the last, the work that's handed over could
   rest on a reading that the committed part has already replaced.
@@ -42,4 +38,7 @@
 - `try` only gets a script past a refusal. A failed disk or a lost reply still stops it.
 - Runs take turns at a store, and a script keeps its turn until it ends.
 - A step may be saved just before a kill, and never reported. The sheet shows whether it was.
-- A store that's damaged isn't opened. Damage to its very last step looks like a kill, and drops that step.
+- A store that's damaged isn't opened, and nor is one whose log has fewer steps than its file
+  step_count says. Removing that file accepts the loss.
+- Lost steps go unnoticed if they weren't counted: the count may miss the newest ones after a crash,
+  and an earlier build's store has none until its next step. So copy the whole folder.

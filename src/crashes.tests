@@ -15,6 +15,9 @@ const day_shift = """
 
 const views: List<Text> = ["plant sheet", "plant list"]
 
+// A crash may leave the count behind the log. If it got ahead, the views would fail.
+const unsynced: List<Text> = ["plant/step_count"]
+
 type StoppedDate {}
 
 StoppedDate is Clock {
@@ -47,7 +50,7 @@ table Move    | arguments: Str {
 
 test "whatever fails, a step happens whole or not at all" with scenarios {
   move: Move = each(:hand_to_bob, :split, :join, :commit)
-  with_day_shift(() => check_all_or_nothing(move.arguments, reads: views))
+  with_day_shift(() => check_all_or_nothing(move.arguments, reads: views, ignored_files: unsynced))
 }
 
 test "whatever fails, a handover that makes a checkpoint happens whole or not at all"
@@ -56,7 +59,9 @@ test "whatever fails, a handover that makes a checkpoint happens whole or not at
 
   // The new owner's name takes the log past the size at which it makes a checkpoint.
   line = "ann: hand-over pump --to {"b".repeat(66_000)} --commit isolation"
-  with_day_shift(() => check_all_or_nothing("plant run", input: line, reads: views))
+  with_day_shift(
+    () => check_all_or_nothing("plant run", input: line, reads: views, ignored_files: unsynced)
+  )
 }
 
 test "a script keeps its turn until it ends" with scenarios {

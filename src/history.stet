@@ -19,6 +19,9 @@ pub fn History.new() -> History { History { events: Map(), last_serial: 0 } }
 // Returns an open transaction's events, oldest first.
 pub fn History.events_of(self, name: Str) -> [Event] { @events[name] }
 
+// Counts every step since the store was made, including those that leave no event.
+pub fn History.steps_made(self) -> Int { @last_serial }
+
 // Notes a step that the store has accepted.
 pub fn History.record(edit self, step: Step, take chosen: List<ChosenEdit>) {
   @last_serial += 1

@@ -7,6 +7,7 @@ import error
 import io
 import server/wal
 import ./state { State }
+import ./step_count
 import ./steps { Step }
 
 const log_name = "steps"
@@ -22,7 +23,12 @@ Record is Bytes { is_saved = true }
 
 // An open store. Other runs wait until it's dropped. `lock` is last so that it outlasts the log,
 // which would turn another run away.
-pub unique type Storage { pub readonly state: State, log: wal.BlockingLog, lock: io.Lock }
+pub unique type Storage {
+  pub readonly state: State,
+  folder: Path,
+  log: wal.BlockingLog,
+  lock: io.Lock,
+}
 
 // Opens the store in `folder`, and makes an empty one if there's none.
 pub fn create(folder: Path) -> Storage {
@@ -43,8 +49,9 @@ fn recover(folder: Path) -> Storage {
   lock = io.lock("{folder}/")
   var state = State()
   var log = wal.open_blocking(folder, log_name, record => replay(edit state, record))
+  step_count.check(folder, state.history.steps_made())
   log.set_checkpoint_size(checkpoint_bytes)
-  Storage { state, log, lock }
+  Storage { state, folder, log, lock }
 }
 
 // Returning false keeps the store from opening.
@@ -77,7 +84,11 @@ pub fn Storage.apply(edit self, step: Step) {
   claim before wal.BlockingLog.append(_, _) { State.apply(_, step) returned _ }
   claim before wal.BlockingLog.append(_, record) { record == bytes.encode(Record.step(step)) }
 
+  // A count that got ahead of the log would keep a sound store from opening.
+  claim before step_count.note(_, _) { wal.BlockingLog.append returned _ }
+
   @state.apply(step)
   @log.append(bytes.encode(Record.step(step)))
+  step_count.note(@folder, @state.history.steps_made())
   @log.checkpoint_if_due(put => put(bytes.encode(Record.checkpoint(@state))))
 }

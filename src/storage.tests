@@ -100,6 +100,22 @@ test "after damage to any one file, a store has all its work or isn't opened" (p
   expect reopened.state == before
 }
 
+test "a store that has lost steps opens once its count is removed" {
+  before = work_a_shift(create("plant"))
+  step_count.note("plant", before.history.steps_made() + 1)
+  expect open("plant") fails error.Error { cause: :damaged, .. }
+  io.remove("plant/step_count")
+  expect open("plant").state == before
+}
+
+test "a step that's saved succeeds, even if it can't be counted" {
+  storage = create("plant")
+  Disk.denied.push("plant/step_count")
+  before = work_a_shift(storage)
+  Disk.denied.clear()
+  expect not io.exists("plant/step_count") and open("plant").state == before
+}
+
 // These have good checksums, so only the replay can object to them.
 fn step_record(operator: Str, action: Action) -> List<u8> {
   bytes.encode(Record.step(Step { operator, transaction: "pump", action, at: Clock.now() }))
