@@ -70,6 +70,13 @@ test "every document that a command reads is locked, and goes with the next edit
   })
 }
 
+test "a text that was pasted from a word processor is shown as it's stored" with scenarios {
+  with_day_shift(() => {
+    _ = reply("--as ann set pump log 'valve 3\u{2028}shut'")
+    expect reply("--as ann read pump log") == `pump: log is "valve 3\u2028shut"`
+  })
+}
+
 test "names are compared exactly" with scenarios {
   with_day_shift(() => {
     expect run_command("plant --as Ann abort pump") == refused("pump belongs to ann")
