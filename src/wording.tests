@@ -31,3 +31,19 @@ test "a text can't break its line or drive the terminal" {
 }
 
 expect numbers([10, 9, 2]) == "@2 @9 @10"
+
+test "a quoted text is safe to print, and reads back as it was" (text: Text) {
+  expect_faithful(text)
+}
+
+test "every character is quoted safely, and reads back as it was" {
+  for code in 0..=0x10ffff {
+    if Char.of(u32(code)) is some(c) { expect_faithful("{c}") }
+  }
+}
+
+fn expect_faithful(text: Str) {
+  shown = quoted(text)
+  expect shown.chars.all(c => not c.is_unsafe_to_print())
+  expect json.decode<Text>(shown) == text
+}
