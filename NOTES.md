@@ -34,6 +34,7 @@
 - An abort doesn't undo the parts that were committed early.
 - A transaction's history goes when it closes, and its name is then free. Edits' numbers aren't reused.
 - Names are one word that doesn't begin with `@`, and are compared exactly. Times are in UTC.
+- A text is shown as a JSON string, with nothing lost. Only `get` prints it raw, with a newline added.
 - A script with a mistyped line doesn't start. One that's stopped later keeps the steps that it made.
 - `try` only gets a script past a refusal. A failed disk or a lost reply still stops it.
 - Runs take turns at a store, and a script keeps its turn until it ends.

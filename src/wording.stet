@@ -1,6 +1,5 @@
 // The phrases that replies and the handover sheet share.
 import json
-import printf
 import ./dependencies { Link }
 import ./edits { Edit, Number }
 import ./steps { Refusal }
@@ -9,8 +8,20 @@ pub fn numbers(edits: [Number]) -> Text {
   if edits.is_empty() { "no edits" } else { edits.sorted().map(number => "@{number}").join(" ") }
 }
 
-// Keeps a document's text on one line, so that it can't pass for a line of the sheet.
-pub fn quoted(text: Str) -> Text { printf.replace_control_chars(json.quote(text)) }
+// Returns a document's exact text as a JSON string. It escapes more than JSON has to, so that the
+// text can't pass for a line of the sheet or drive the terminal.
+pub fn quoted(text: Str) -> Text {
+  var shown = ""
+  for c in json.quote(text).chars {
+    if c.is_unsafe_to_print() {
+      for unit in "{c}".to_utf16() { shown.add("\\u{unit.hex(4)}") }
+    } else {
+      shown.push_char(c)
+    }
+  }
+
+  shown
+}
 
 pub fn change(made: Edit) -> Text {
   if made.text is some(text) {
