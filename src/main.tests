@@ -231,6 +231,18 @@ test "a script with a mistake doesn't start" with scenarios {
   })
 }
 
+test "a comment after a command doesn't lock its words" with scenarios {
+  with_day_shift(() => {
+    before = reply("sheet")
+    result = run_command("plant run", input: "ann: read pump order # but not the log")
+    expect reply("sheet") == before
+    expect result == CommandResult {
+      exit_code: 2,
+      stderr: "handover: line 1: a comment needs its own line, and a word that begins with # needs quotes\n",
+    }
+  })
+}
+
 // Opening the store takes three syncs, so the fourth is the first step's.
 table BadDisk | fault: scenarios.DiskFault | verdict: Str {
   full        | :full                      | "the step wasn't saved"
