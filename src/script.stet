@@ -99,3 +99,14 @@ test "a command that makes a step needs an operator" {
 }
 
 expect parse("check pump @1\nget log\nlist\nsheet", none).size == 4
+
+// A shell would take it for a comment, but it may be meant as a name, as in permit #7. Either guess
+// could lock or commit the wrong documents.
+test "a word that begins with # is taken only if it's quoted" {
+  command =
+    each("read pump log", "commit-part pump @1", "set pump log", "begin", "hand-over pump --to")
+  word = each("#", "#7", "#note")
+  expect parse("{command}{each(" ", "\t")}{word}", "ann") fails Mistake { line_number: 1, .. }
+  expect parse("{command} {each("'{word}'", "\"{word}\"", "\\{word}", "seal{word}")}", "ann").size
+    == 1
+}
