@@ -28,6 +28,14 @@ pub fn parse(source: Str, default_operator: Word?) -> List<Line> {
 fn parse_line(line_number: Int, text: Str, default_operator: Word?) -> Line {
   var words = shlex.split(text)
     else fail Mistake { line_number, message: "a quote or an escape is unfinished" }
+
+  // A shell would take `#7` for a comment, but it may be meant as a name. Either guess could lock
+  // or commit the wrong documents.
+  if shlex.split(text, skip_comments: true) != words {
+    message = "a comment needs its own line, and a word that begins with # needs quotes"
+    fail Mistake { line_number, message }
+  }
+
   may_be_refused = words.first() == "try"
   if may_be_refused { _ = words.remove(0) }
 
@@ -100,8 +108,6 @@ test "a command that makes a step needs an operator" {
 
 expect parse("check pump @1\nget log\nlist\nsheet", none).size == 4
 
-// A shell would take it for a comment, but it may be meant as a name, as in permit #7. Either guess
-// could lock or commit the wrong documents.
 test "a word that begins with # is taken only if it's quoted" {
   command =
     each("read pump log", "commit-part pump @1", "set pump log", "begin", "hand-over pump --to")
