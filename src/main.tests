@@ -243,6 +243,14 @@ test "a comment after a command doesn't lock its words" with scenarios {
   })
 }
 
+test "two scripts with byte-order marks can be run as one" with scenarios {
+  with_day_shift(() => {
+    joined = "\u{feff}ann: commit pump\r\n" + "\u{feff}bob: begin fan\r\n"
+    expect run_command("plant run", input: joined).exit_code == 0
+    expect reply("--as bob set fan tag hung") == `fan: @4 set tag "hung"`
+  })
+}
+
 // Opening the store takes three syncs, so the fourth is the first step's.
 table BadDisk | fault: scenarios.DiskFault | verdict: Str {
   full        | :full                      | "the step wasn't saved"
