@@ -116,3 +116,19 @@ test "a word that begins with # is taken only if it's quoted" {
   expect parse("{command} {each("'{word}'", "\"{word}\"", "\\{word}", "seal{word}")}", "ann").size
     == 1
 }
+
+test "scripts mean the same when they're joined" {
+  bodies: List<Text> = [
+    "",
+    "\n",
+    "# night\r\n",
+    "bob: begin fan\n",
+    "try bob: abort fan\n",
+    " sheet\n",
+  ]
+  first = "{each("", byte_order_mark)}{each(bodies)}"
+  second = "{each("", byte_order_mark)}{each(bodies)}"
+  expect parse(first + second, "ann")
+    == parse(first, "ann")
+      + parse(second, "ann").map(line => Line { ..line, number: line.number + first.count("\n") })
+}
