@@ -16,7 +16,11 @@ pub data Mistake { line_number: Int, message: Text }
 
 pub fn parse(source: Str, default_operator: Word?) -> List<Line> {
   var lines = List<Line>()
-  for index, text in source.trim_prefix(byte_order_mark).lines() {
+  for index, marked in source.lines() {
+    // Files may have been joined, each with its own mark, which would become part of a name.
+    var text: Str = marked
+    while text.strip_prefix(byte_order_mark) is some(rest) { text = rest }
+
     if not text.is_blank() and not text.trim().starts_with("#") {
       lines.push(parse_line(index + 1, text, default_operator))
     }
