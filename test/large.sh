@@ -25,6 +25,8 @@ SCRIPT
 [ "$("$PROGRAM" plant sheet | grep -c '^    @')" -eq $((edits / 2)) ]
 
 # Someone has read only the top of a sheet that's too long for a pipe. That holds up nobody.
+# The runtime grows a pipe to 1 MiB, so the sheet has to be longer than that.
+printf 'bob: set outage form/%s "%2000000s"\n' "$edits" '' | "$PROGRAM" plant run > /dev/null
 mkfifo pager
 "$PROGRAM" plant sheet > pager &
 exec 3< pager
