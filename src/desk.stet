@@ -29,6 +29,14 @@ pub fn execute(edit storage: Storage, operator: Operator?, command: Command) -> 
   claim Storage.apply.calls.size <= 1
   claim if succeeds and command.needs_operator() { Storage.apply returned _ }
 
+  // The store trusts the name on a step, so that has to be the name of whoever gave the command.
+  claim before Storage.apply(_, step) { operator == step.operator }
+
+  // Looking changes nothing.
+  claim if command is :init | :check(_, _, _) | :get(_) | :list | :sheet {
+    Storage.apply never called
+  }
+
   match command {
     :init => ["the store is ready"]
     :begin(name) => {

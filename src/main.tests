@@ -77,6 +77,30 @@ test "a text that was pasted from a word processor is shown as it's stored" with
   })
 }
 
+test "no command lets another operator change my work" with scenarios {
+  command = each(
+    "read pump log",
+    "release pump",
+    "set pump log quiet",
+    "delete pump order",
+    "commit pump",
+    "commit-part pump order",
+    "hand-over pump --to ann --commit order",
+    "split pump order --into seal --to ann",
+    "join pump fan",
+    "join fan pump",
+    "abort pump",
+  )
+  with_day_shift(() => {
+    _ = reply("--as bob begin fan")
+    before = reply("sheet")
+    expect run_command("plant --as bob {command}") == refused("pump belongs to ann")
+    expect run_command("plant --as ann run", input: "try bob: {command}")
+      == CommandResult { stdout: "refused: pump belongs to ann\n" }
+    expect reply("sheet") == before
+  })
+}
+
 test "names are compared exactly" with scenarios {
   with_day_shift(() => {
     expect run_command("plant --as Ann abort pump") == refused("pump belongs to ann")
