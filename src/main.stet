@@ -104,6 +104,8 @@ fn run_script(options: Options) {
   lines = read_script(options.operator)
   var opened = open_storage(options.store.path(), options.command)
   for line in lines {
+    invariant wal.BlockingLog.append never failed
+
     run_line(edit opened, line) catch failure {
       fail Failure { ..failure, message: "line {line.number}: {failure.message}" }
     }

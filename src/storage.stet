@@ -63,7 +63,8 @@ fn replay(edit state: State, encoded: [u8]) -> Bool {
     none => false
   }
 
-  // A step is made just as it was saved, and a checkpoint replaces all that came before it.
+  // A step is made once, just as it was saved, and a checkpoint replaces all that came before it.
+  claim State.apply.calls.size <= 1
   claim before State.apply(_, step) { bytes.try_decode<Record>(encoded) == Record.step(step) }
   claim if bytes.try_decode<Record>(encoded) is some(:checkpoint(saved)) { state == saved }
 
@@ -83,6 +84,10 @@ pub fn Storage.apply(edit self, step: Step) {
   claim wal.BlockingLog.append.calls.size <= 1
   claim before wal.BlockingLog.append(_, _) { State.apply(_, step) returned _ }
   claim before wal.BlockingLog.append(_, record) { record == bytes.encode(Record.step(step)) }
+
+  // A step that's saved once is made once. It would be replayed twice if a checkpoint came first.
+  claim State.apply.calls.size == 1
+  claim before wal.BlockingLog.checkpoint_if_due(_, _) { wal.BlockingLog.append returned _ }
 
   // A count that got ahead of the log would keep a sound store from opening.
   claim before step_count.note(_, _) { wal.BlockingLog.append returned _ }
