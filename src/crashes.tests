@@ -1,5 +1,7 @@
 // Kills, power cuts, failing disks and operators who act at the same moment.
-import server/scenarios { check_all_or_nothing, check_concurrent, power_loss, run_command }
+import server/scenarios {
+  check_all_or_nothing, check_concurrent, power_loss, run_command, set_disk_fault,
+}
 import ./main
 
 const day_shift = """
@@ -97,6 +99,21 @@ test "whatever fails, a script's handovers that were reported are kept" with sce
     expect reported <= made <= reported + 1
     owners = run_command("plant sheet").stdout.lines().filter(line => line.starts_with("pump, "))
     expect owners == ["pump, owned by {["ann", "bob", "cy", "di"][made]}"]
+  })
+}
+
+test "whatever fails in a handover, the owner on the next sheet outlives a power cut"
+    with scenarios {
+  fault: scenarios.DiskFault = each(:ok, :full)
+  with_day_shift(() => {
+    _ = simulate(() => run_command(Move.hand_to_bob.arguments))
+    set_disk_fault(fault, optional: true)
+    shown = run_command("plant sheet")
+    expect shown.exit_code == 0
+
+    power_loss()
+    set_disk_fault(:ok)
+    expect run_command("plant sheet").stdout == shown.stdout
   })
 }
 

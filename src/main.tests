@@ -70,6 +70,15 @@ test "every document that a command reads is locked, and goes with the next edit
   })
 }
 
+test "a text is committed exactly as it was given" with scenarios {
+  text = each("", " padded ", "two\r\nlines\n", "--help", "\"Zoe\u{308}\" \\ #7")
+  with_day_shift(() => {
+    _ = reply("--as ann set pump order -- '{text}'")
+    _ = reply("--as ann commit pump")
+    expect run_command("plant get order") == CommandResult { stdout: "{text}\n" }
+  })
+}
+
 test "a text that was pasted from a word processor is shown as it's stored" with scenarios {
   with_day_shift(() => {
     _ = reply("--as ann set pump log 'valve 3\u{2028}shut'")

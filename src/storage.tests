@@ -108,6 +108,12 @@ test "a store that has lost steps opens once its count is removed" {
   expect open("plant").state == before
 }
 
+test "a torn count doesn't keep a sound store from opening" (place: u16) {
+  before = work_a_shift(create("plant"))
+  damage("plant/step_count", each(Damage.all), place)
+  expect open("plant").state == before
+}
+
 test "a step that's saved succeeds, even if it can't be counted" {
   storage = create("plant")
   Disk.denied.push("plant/step_count")
