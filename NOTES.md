@@ -1,14 +1,22 @@
 # Notes
 
 ## Open questions
+- **Will a transaction have thousands of edits, and be committed or split a piece at a time?** Taken
+  as no. That makes every command slow for a while (README.md has the times). Avoiding it takes an
+  index of each transaction's edits and shared histories, which changes the store's layout.
+- **Should names that look alike be the same name?** Today they're compared exactly, so `permit` with
+  a pasted zero-width space, or an accent that's encoded another way, is another document with its
+  own lock, or another operator. Merging or refusing such names could strand work that has them.
 - **What does an edit depend on?** Taken to be every earlier open edit that wrote what it read,
   wrote what it writes, or read what it writes. Without the last, the work that's handed over could
   rest on a reading that the committed part has already replaced.
 - **What did an edit read?** Taken to be what its transaction has read since the edit before it. An
-  operator who bases two edits on one document has to read it before each.
+  operator who bases two edits on one document has to read it before each, or the second can commit
+  ahead of it. If reads lasted until a release, that couldn't happen, but fewer splits would be valid.
 - **May two open transactions depend on each other?** Taken as no, so that either can commit or
   abort by itself. A split that leaves both halves open needs them to be independent both ways.
 - **Does the next owner have to accept a handover?** Taken as no: it's one step, made by the owner.
+  So `--to bbo` gives the work to a mistyped name, and only `--as bbo` can pass it on.
 - **Who is an operator?** Any name. Nobody signs in, so the account that owns the store's files can
   act under any name.
 
@@ -35,6 +43,7 @@
 - A transaction's history goes when it closes, and its name is then free. Edits' numbers aren't reused.
 - Names are one word that doesn't begin with `@`, and are compared exactly. Times are in UTC.
 - A text is shown as a JSON string, with nothing lost. Only `get` prints it raw, with a newline added.
+- If `--as`, `--to` or `--into` is given twice, the last one counts.
 - A script with a mistyped line doesn't start. One that's stopped later keeps the steps that it made.
 - `try` only gets a script past a refusal. A failed disk or a lost reply still stops it.
 - Runs take turns at a store, and a script keeps its turn until it ends.
