@@ -9,13 +9,13 @@ import ./store { Store }
 // What a read returned.
 data Sighting { document: Text, text: Text? }
 data OpenEdit { number: Int, holder: Text, document: Text, text: Text?, saw: List<Sighting> }
-data UnusedRead { holder: Text, sighting: Sighting }
+data StandingRead { holder: Text, sighting: Sighting }
 
 data Model {
   documents: Map<Text, Text> = Map(),
   owners: Map<Text, Text> = Map(),
   edits: List<OpenEdit> = [],
-  unused: List<UnusedRead> = [],
+  standing: List<StandingRead> = [],
   edits_made: Int = 0,
   steps: List<Step> = [],                  // All that were accepted.
   histories: Map<Text, Set<Int>> = Map(),  // These are positions in `steps`.
@@ -59,7 +59,7 @@ fn Model.commit(edit self, name: Str, part: Set<Int>) -> Bool {
 fn Model.close(edit self, name: Str) {
   @owners.swap_remove(name)
   @edits.retain(change => change.holder != name)
-  @unused.retain(unused => unused.holder != name)
+  @standing.retain(standing => standing.holder != name)
 }
 
 fn Model.split(edit self, name: Str, part: Set<Int>, into: Str, owner: Str) -> Bool {
@@ -67,7 +67,7 @@ fn Model.split(edit self, name: Str, part: Set<Int>, into: Str, owner: Str) -> B
   left = @edits.filter(change => not part.has(change.number))
   for change in @edits.filter(change => part.has(change.number)) {
     if left.any(other => change.depends_on(other) or other.depends_on(change)) { return false }
-    if @unused.any(unused => unused.sighting.document == change.document) { return false }
+    if @standing.any(standing => standing.sighting.document == change.document) { return false }
   }
 
   for edit change in @edits {
@@ -93,21 +93,25 @@ fn Model.apply(edit self, step: Step) -> Bool {
       }
 
       for document in documents {
-        @unused.push(UnusedRead {
+        @standing.push(StandingRead {
           holder: name,
           sighting: Sighting { document, text: @text_seen_by(name, document) },
         })
       }
     }
-    :release_reads => @unused.retain(unused => unused.holder != name)
+    :release_reads => @standing.retain(standing => standing.holder != name)
     :write(document, text) => {
       if @edits.any(change => change.holder != name and change.touches(document)) { return false }
-      if @unused.any(unused => unused.holder != name and unused.sighting.document == document) {
+      if @standing.any(
+        standing => standing.holder != name and standing.sighting.document == document
+      ) {
         return false
       }
 
-      saw = @unused.filter(unused => unused.holder == name).map(unused => unused.sighting)
-      @unused.retain(unused => unused.holder != name)
+      saw = @standing.filter(standing => standing.holder == name).map(standing => standing.sighting)
+      @standing.retain(
+        standing => standing.holder != name or standing.sighting.document != document
+      )
       @edits_made += 1
       @edits.push(OpenEdit { number: @edits_made, holder: name, document, text, saw })
     }
@@ -127,8 +131,8 @@ fn Model.apply(edit self, step: Step) -> Bool {
         if change.holder == other { change.holder = name }
       }
 
-      for edit unused in @unused {
-        if unused.holder == other { unused.holder = name }
+      for edit standing in @standing {
+        if standing.holder == other { standing.holder = name }
       }
 
       @close(other)
@@ -199,11 +203,19 @@ fn Model.numbered(self, number: Int) -> OpenEdit {
 
 fn OpenEdit.documents_read(self) -> Set<Text> { Set.of(@saw.map(sighting => sighting.document)) }
 
+// Each edit has just the reads that stood when it was made, and the right ones still stand.
+fn Model.check_reads(self, name: Str, store: Store) {
+  work = store.open[name].work
+  for number, change in work.edits { expect change.reads == @numbered(number).documents_read() }
+  own = @standing.filter(standing => standing.holder == name)
+  expect work.unused_reads == Set.of(own.map(standing => standing.sighting.document))
+}
+
 // A transaction has just the locks that its work needs, so the sheet shows no others.
 fn Model.check_locks(self, name: Str, store: Store) {
   own = @edits.filter(change => change.holder == name)
   seen = own.flat_map(change => change.saw)
-    + @unused.filter(unused => unused.holder == name).map(unused => unused.sighting)
+    + @standing.filter(standing => standing.holder == name).map(standing => standing.sighting)
   locks = store.open[name].work.locks
   expect locks.writes == Set.of(own.map(change => change.document))
   expect locks.reads == Set.of(seen.map(sighting => sighting.document))
@@ -264,6 +276,7 @@ test "the store agrees with the model" (seed: u64) {
     for name, transaction in store.open {
       expect transaction.owner == model.owners[name]
       expect Set.of(transaction.work.edits.keys()) == model.numbers_of(name)
+      model.check_reads(name, store)
       model.check_locks(name, store)
       expect state.history.events_of(name).map(event => event.step)
         == model.histories[name].keys().sorted().map(at => model.steps[at])

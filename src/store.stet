@@ -86,18 +86,19 @@ pub fn Store.text_seen_by(self, name: Str, document: Str) -> Text? {
   }
 }
 
-spec fn Store.has_unused_read(self, name: Name, document: Document) -> Bool {
+spec fn Store.has_standing_read(self, name: Name, document: Document) -> Bool {
   @open.get(name) is some(transaction) and transaction.work.unused_reads.has(document)
 }
 
-spec fn Store.has_unused_read_after(self, step: Step, name: Name, document: Document) -> Bool {
-  had = @has_unused_read(name, document)
+spec fn Store.has_standing_read_after(self, step: Step, name: Name, document: Document) -> Bool {
+  had = @has_standing_read(name, document)
   if name != step.transaction { return had and step.action != :join(name) }
   match step.action {
     :read(documents) => had or documents.has(document)
-    :join(other) => had or @has_unused_read(other, document)
+    :join(other) => had or @has_standing_read(other, document)
     :commit_part(_) | :hand_over(_, _) | :split(_, _, _) => had
-    :begin | :release_reads | :write(_, _) | :commit | :abort => false
+    :write(written, _) => had and document != written
+    :begin | :release_reads | :commit | :abort => false
   }
 }
 
@@ -215,13 +216,21 @@ pub fn Store.apply(edit self, step: Step) {
     }
   }
 
-  // No other document changes. So, by `no_edit_disturbs_another`, nobody else changes one that my
-  // open work has read or written.
+  // No other document changes.
   claim every document: Document {
     @documents.get(document) == (old @documents).get(document)
       or any number, change in (old @open)[step.transaction].work.edits {
         commits(step.action, number) and change.document == document
       }
+  }
+
+  // No step of another transaction changes a document that my open work has read or written.
+  claim every name, before in old @open {
+    every document: Document {
+      if name != step.transaction and before.work.relies_on(document) {
+        @documents.get(document) == (old @documents).get(document)
+      }
+    }
   }
 
   // An edit that's committed or aborted is no longer open, and only a write makes a new one.
@@ -240,17 +249,17 @@ pub fn Store.apply(edit self, step: Step) {
       }
   }
 
-  // A read is recorded, and lasts until its transaction's next edit, release or end. So it lasts
-  // through a partial commit, a handover, a split and a join. No other read is recorded.
+  // A read stands until its transaction edits that document, releases or ends. So it lasts through
+  // other edits, a partial commit, a handover, a split and a join. No other read stands.
   claim if succeeds {
     every name: Name {
       every document: Document {
-        @has_unused_read(name, document) == (old self).has_unused_read_after(step, name, document)
+        @has_standing_read(name, document) == (old self).has_standing_read_after(step, name, document)
       }
     }
   }
 
-  // A new edit is the newest, has the text that was given, and takes all of the unused reads.
+  // A new edit is the newest, has the text that was given, and records all of the standing reads.
   claim if succeeds and step.action is :write(document, text) {
     @last_number == old @last_number + 1
       and @open[step.transaction].work.edits.get(@last_number) == Edit {
