@@ -10,9 +10,6 @@
 - **What does an edit depend on?** Taken to be every earlier open edit that wrote what it read,
   wrote what it writes, or read what it writes. Without the last, the work that's handed over could
   rest on a reading that the committed part has already replaced.
-- **What did an edit read?** Taken to be what its transaction has read since the edit before it. An
-  operator who bases two edits on one document has to read it before each, or the second can commit
-  ahead of it. If reads lasted until a release, that couldn't happen, but fewer splits would be valid.
 - **May two open transactions depend on each other?** Taken as no, so that either can commit or
   abort by itself. A split that leaves both halves open needs them to be independent both ways.
 - **Does the next owner have to accept a handover?** Taken as no: it's one step, made by the owner.
@@ -32,12 +29,18 @@
 7. A step that's refused changes nothing.
 8. What I commit reaches the documents, and nothing else does.
 9. A later build opens my store with the same owners, edits, reads, locks and documents.
+10. No edit commits ahead of an open edit that I had read, if that read still stood when I made it.
+11. While my edit is open, nobody else changes a document whose read stood when I made it.
 
 ## Other rules
 - A step that meets a lock is refused at once, and names the holder. Nothing waits, so nothing deadlocks.
 - Locks never expire, and reading a document that doesn't exist locks its name.
-- Reads that no edit has used go with a handover or a join, and stay with the original in a split.
-  A split that would take away an edit to such a document is refused until the read is used or released.
+- A standing read holds its lock, lasts through restarts and partial commits, goes with a handover
+  or a join, and stays with the original in a split.
+- A split that would take away an edit to a document with a standing read is refused until the read
+  ends. That's the reason given even if the edit is only one of the extras that the split needs.
+- In a store from before reads stood, each edit keeps just the reads that it had, and reads that
+  were used up stay used up. Its unused reads stand.
 - A transaction stays open when `commit-part`, `hand-over` or `split` takes its last edit.
 - An abort doesn't undo the parts that were committed early.
 - A transaction's history goes when it closes, and its name is then free. Edits' numbers aren't reused.

@@ -5,6 +5,9 @@ ann: read pump isolation/12
 ann: set pump permit/7 "work may start under isolation 12"
 ann: read pump permit/7
 ann: set pump order/31 "old seal removed, new seal not yet fitted"
+
+# The request to stores doesn't rest on the isolation or the permit, so Ann releases those reads.
+ann: release pump
 ann: set pump stores/88 "request a spare gasket"
 
 # Shift change. The permit is finished, but it can't commit without the isolation that it read.

@@ -9,6 +9,7 @@ const day_shift = """
   ann: set pump isolation open
   ann: read pump isolation
   ann: set pump permit draft
+  ann: release pump
   ann: set pump order seal
   ann: begin fan
   ann: set fan tag hung

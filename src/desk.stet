@@ -32,6 +32,12 @@ pub fn execute(edit storage: Storage, operator: Operator?, command: Command) -> 
   // The store trusts the name on a step, so that has to be the name of whoever gave the command.
   claim before Storage.apply(_, step) { operator == step.operator }
 
+  // No command but `release` makes a step that ends all of an open transaction's standing reads.
+  claim before Storage.apply(_, step) {
+    step.action is not :old_write(_, _)
+      and (step.action is :release_reads) == (command is :release(_))
+  }
+
   // Looking changes nothing.
   claim if command is :init | :check(_, _, _) | :get(_) | :list | :sheet {
     Storage.apply never called
@@ -113,7 +119,7 @@ fn write(
   document: Str,
   text: Text?,
 ) -> Text {
-  act(edit storage, operator, name, :write(document, text))
+  act(edit storage, operator, name, :change(document, text))
   store = storage.state.store
   "{name}: @{store.last_number} {wording.change(work_of(store, name).edits[store.last_number])}"
 }

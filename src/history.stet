@@ -28,7 +28,7 @@ pub fn History.record(edit self, step: Step, take chosen: List<ChosenEdit>) {
   name = step.transaction
   event = Event { serial: @last_serial, step, chosen }
   match step.action {
-    :read(_) | :release_reads | :write(_, _) => {}  // The edits themselves show these.
+    :read(_) | :release_reads | :change(_, _) | :old_write(_, _) => {}  // The edits show these.
     :begin => @events[name] = [event]
     :commit_part(_) | :hand_over(_, _) => @events[name].push(event)
     :split(_, into, _) => {

@@ -24,6 +24,7 @@ fn with_day_shift(scene: fn()) {
     expect reply("--as ann read pump isolation rules")
       == "pump: isolation is \"open\"\npump: rules doesn't exist"
     expect reply("--as ann set pump permit draft") == `pump: @2 set permit "draft"`
+    _ = reply("--as ann release pump")
     expect reply("--as ann set pump order 'new seal'") == `pump: @3 set order "new seal"`
     scene()
   })

@@ -100,7 +100,7 @@ fn Model.apply(edit self, step: Step) -> Bool {
       }
     }
     :release_reads => @standing.retain(standing => standing.holder != name)
-    :write(document, text) => {
+    :change(document, text) | :old_write(document, text) => {
       if @edits.any(change => change.holder != name and change.touches(document)) { return false }
       if @standing.any(
         standing => standing.holder != name and standing.sighting.document == document
@@ -112,6 +112,7 @@ fn Model.apply(edit self, step: Step) -> Bool {
       @standing.retain(
         standing => standing.holder != name or standing.sighting.document != document
       )
+      if step.action is :old_write(_, _) { @standing.retain(standing => standing.holder != name) }
       @edits_made += 1
       @edits.push(OpenEdit { number: @edits_made, holder: name, document, text, saw })
     }
@@ -147,7 +148,7 @@ fn Model.apply(edit self, step: Step) -> Bool {
 fn Model.remember(edit self, step: Step) {
   name = step.transaction
   if step.action is :begin { @histories[name] = Set() }
-  if step.action is not :read(_) | :release_reads | :write(_, _) {
+  if step.action is not :read(_) | :release_reads | :change(_, _) | :old_write(_, _) {
     @histories[name].add(@steps.size)
   }
 
@@ -236,17 +237,18 @@ fn random_step(edit rng: random.Rng, model: Model) -> Step {
   var part = model.numbers_of(transaction).filter(_ => rng.below(2) == 0)
   if rng.below(10) == 0 { part.add(rng.below(model.edits_made + 2)) }
 
-  action: Action = match rng.below(24) {
+  action: Action = match rng.below(26) {
     0..=1 => :begin
     2..=6 => :read(List.filled_by(1 + rng.below(2), _ => one_of(edit rng, papers)))
     7 => :release_reads
-    8..=13 => :write(one_of(edit rng, papers), "text {model.edits_made}")
-    14 => :write(one_of(edit rng, papers), none)
+    8..=13 => :change(one_of(edit rng, papers), "text {model.edits_made}")
+    14 => :change(one_of(edit rng, papers), none)
     15..=16 => :commit_part(part)
     17..=18 => :hand_over(one_of(edit rng, operators), part)
     19..=20 => :split(part, one_of(edit rng, names), one_of(edit rng, operators))
     21 => :join(one_of(edit rng, names))
     22 => :commit
+    23..=24 => :old_write(one_of(edit rng, papers), "text {model.edits_made}")
     else => :abort
   }
 

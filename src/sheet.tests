@@ -9,12 +9,13 @@ expect lines(State()) == ["HANDOVER SHEET", "", "No work is open."]
 test "the sheet lists owners, edits, locks and history" {
   var state = State()
   state.act(6, "ann", :begin)
-  state.act(7, "ann", :write("isolation", "breaker open"))
+  state.act(7, "ann", :change("isolation", "breaker open"))
   state.act(8, "ann", :read(["isolation"]))
-  state.act(8, "ann", :write("permit", "draft\nunsigned"))
+  state.act(8, "ann", :change("permit", "draft\nunsigned"))
+  state.act(8, "ann", :release_reads)
   state.act(14, "ann", :hand_over("cy", Set.of([1])))
-  state.act(15, "cy", :write("permit", none))
-  state.act(15, "cy", :write("order", "new seal"))
+  state.act(15, "cy", :change("permit", none))
+  state.act(15, "cy", :change("order", "new seal"))
   state.act(16, "cy", :split(Set.of([4]), "seal", "bob"))
   state.act(17, "cy", :read(["rules"]))
   expect lines(state).join("\n") == """
@@ -57,8 +58,8 @@ test "a join lists both histories in the order of their steps, even if the clock
   steps: List<(Duration, Text, Text, Action)> = [
     (9h + 5m, "ann", "pump", :begin),
     (9h + 10m, "bob", "fan", :begin),
-    (9h + 15m, "ann", "pump", :write("order", "new seal")),
-    (9h + 20m, "ann", "pump", :write("log", "quiet")),
+    (9h + 15m, "ann", "pump", :change("order", "new seal")),
+    (9h + 20m, "ann", "pump", :change("log", "quiet")),
     (9h + 25m, "ann", "pump", :commit_part(Set.of([2, 1]))),
     (8h + 30m, "bob", "fan", :hand_over("ann", Set())),
     (47h + 59m, "ann", "fan", :join("pump")),
@@ -86,10 +87,10 @@ test "a join lists both histories in the order of their steps, even if the clock
 test "an edit lists each one that it depends on directly, once" {
   var state = State()
   state.act(6, "ann", :begin)
-  state.act(6, "ann", :write("order", "new seal"))
+  state.act(6, "ann", :change("order", "new seal"))
   state.act(6, "ann", :read(["permit"]))
-  state.act(6, "ann", :write("isolation", "breaker open"))
+  state.act(6, "ann", :change("isolation", "breaker open"))
   state.act(6, "ann", :read(["isolation", "order"]))
-  state.act(6, "ann", :write("permit", "draft"))
+  state.act(6, "ann", :change("permit", "draft"))
   expect lines(state).filter(line => line.contains("depends")) == ["      depends on @1 @2"]
 }

@@ -11,7 +11,7 @@ fn State.serials(self, name: Str) -> List<Int> {
 test "both halves of a split keep the history, and a join lists it once" {
   var state = State()
   state.act("pump", :begin)
-  state.act("pump", :write("order", "new seal"))
+  state.act("pump", :change("order", "new seal"))
   state.act("pump", :split(Set.of([1]), "seal", "ann"))
   state.act("seal", :commit_part(Set.of([1])))
   expect state.serials("pump") == [1, 3] and state.serials("seal") == [1, 3, 4]

@@ -1,4 +1,5 @@
 // What an operator can ask of the store, and the reasons that it can refuse.
+import bytes { Bytes }
 import ./dependencies { Extra }
 import ./edits { Document, Number, Operator }
 
@@ -11,13 +12,17 @@ pub type Action =
   | begin
   | read(documents: List<Document>)
   | release_reads
-  | write(document: Document, text: Text?)
+  | change(document: Document, text: Text?)
   | commit
   | commit_part(part: Set<Number>)
   | hand_over(to: Operator, committing: Set<Number>)
   | split(part: Set<Number>, into: Name, owner: Operator)
   | join(other: Name)
   | abort
+  // A change that also ends every standing read. Only earlier builds made these.
+  | old_write(document: Document, text: Text?)
+
+pub Action is Bytes { old_write as "write" }
 
 pub type Refusal =
   | not_open(transaction: Name)

@@ -11,9 +11,9 @@ fn Storage.act(edit self, action: Action) {
 // Returns the state as it was when the store was dropped.
 fn work_a_shift(take storage: Storage) -> State {
   storage.act(:begin)
-  storage.act(:write("isolation", "breaker open"))
+  storage.act(:change("isolation", "breaker open"))
   storage.act(:read(["isolation"]))
-  storage.act(:write("permit", "draft"))
+  storage.act(:change("permit", "draft"))
   storage.act(:read(["rules"]))
   permit = storage.state.store.last_number
   expect storage.act(:commit_part(Set.of([permit]))) fails Refusal.needs_extras(_)
@@ -131,7 +131,7 @@ test "a saved step that's refused or can't be read isn't skipped, and isn't remo
   bad = each(step_record("cy", :commit), step_record("ann", :commit_part(Set.of([9]))), [0xff])
   var records: List<List<u8>> = [step_record("ann", :begin), bad]
   if each(false, true) {
-    records.push(step_record("ann", :write("order", "new seal")))
+    records.push(step_record("ann", :change("order", "new seal")))
   }
 
   var storage = create("plant")
@@ -159,7 +159,7 @@ test "checkpoints keep the log short, and keep the open work" {
   storage.log.set_checkpoint_size(1)
   for _ in 0..100 {
     storage.act(:begin)
-    storage.act(:write("log", "x".repeat(1000)))
+    storage.act(:change("log", "x".repeat(1000)))
     storage.act(:commit)
   }
 
@@ -175,7 +175,7 @@ test "a store that's opened for each step makes checkpoints too" {
   _ = take first
   for _ in 0..30 {
     var storage = open("plant")
-    storage.act(:write("log", "x".repeat(10_000)))
+    storage.act(:change("log", "x".repeat(10_000)))
     storage.act(:commit_part(Set.of([storage.state.store.last_number])))
   }
 
@@ -197,7 +197,7 @@ fn write_with_checkpoints() {
   var storage = open("plant")
   storage.log.set_checkpoint_size(1)
   for _ in 0..3 {
-    storage.act(:write("log", "x".repeat(3000)))
+    storage.act(:change("log", "x".repeat(3000)))
     Witness.saved(storage.state.store.last_number)
   }
 }

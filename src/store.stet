@@ -97,8 +97,8 @@ spec fn Store.has_standing_read_after(self, step: Step, name: Name, document: Do
     :read(documents) => had or documents.has(document)
     :join(other) => had or @has_standing_read(other, document)
     :commit_part(_) | :hand_over(_, _) | :split(_, _, _) => had
-    :write(written, _) => had and document != written
-    :begin | :release_reads | :commit | :abort => false
+    :change(written, _) => had and document != written
+    :begin | :release_reads | :old_write(_, _) | :commit | :abort => false
   }
 }
 
@@ -111,7 +111,7 @@ spec fn Store.may_hold_after(self, step: Step, name: Name, number: Number) -> Bo
   match step.action {
     :split(part, into, _) if name == into => part.has(number) and @holds(step.transaction, number)
     _ if name != step.transaction => had
-    :write(_, _) => had or number == @last_number + 1
+    :change(_, _) | :old_write(_, _) => had or number == @last_number + 1
     :join(other) => had or @holds(other, number)
     :abort => false
     else => had and not commits(step.action, number)
@@ -153,7 +153,7 @@ spec fn Store.allows(self, step: Step) -> Bool {
   transaction.owner == step.operator and match step.action {
     :begin => false
     :read(documents) => @may_read(name, documents)
-    :write(document, _) => @may_write(name, document)
+    :change(document, _) | :old_write(document, _) => @may_write(name, document)
     :commit_part(part) | :hand_over(_, part) => transaction.work.may_commit(part)
     :split(part, into, _) => not @open.has(into) and transaction.work.may_split_off(part)
     :join(other) => other != name and @owner_of(other) == step.operator
@@ -254,13 +254,14 @@ pub fn Store.apply(edit self, step: Step) {
   claim if succeeds {
     every name: Name {
       every document: Document {
-        @has_standing_read(name, document) == (old self).has_standing_read_after(step, name, document)
+        @has_standing_read(name, document)
+          == (old self).has_standing_read_after(step, name, document)
       }
     }
   }
 
   // A new edit is the newest, has the text that was given, and records all of the standing reads.
-  claim if succeeds and step.action is :write(document, text) {
+  claim if succeeds and step.action is :change(document, text) | :old_write(document, text) {
     @last_number == old @last_number + 1
       and @open[step.transaction].work.edits.get(@last_number) == Edit {
         author: step.operator,
@@ -276,7 +277,11 @@ pub fn Store.apply(edit self, step: Step) {
     :begin => @begin(name, step.operator)
     :read(documents) => @read(name, documents)
     :release_reads => @open[name].work.release_reads()
-    :write(document, text) => @write(name, document, text)
+    :change(document, text) => @write(name, document, text)
+    :old_write(document, text) => {
+      @write(name, document, text)
+      @open[name].work.use_up_reads()
+    }
     :commit => @commit(name)
     :commit_part(part) => @commit_part(name, part)
     :hand_over(to, committing) => {
@@ -343,7 +348,10 @@ fn Store.write(edit self, name: Str, document: Document, text: Text?) {
     @last_number == old @last_number + 1
       and @open.get(name) is some(after)
       and after.owner == before.owner
-      and after.work.unused_reads.is_empty()
+      and (every other: Document {
+        after.work.unused_reads.has(other)
+          == (before.work.unused_reads.has(other) and other != document)
+      })
       and after.work.edits.get(@last_number)
         == Edit { author: before.owner, document, text, reads: before.work.unused_reads }
       and every number: Number {

@@ -9,10 +9,11 @@ fn Store.act(edit self, operator: Str, transaction: Str, action: Action) {
 fn day_shift() -> Store {
   var store = Store()
   store.act("ann", "pump", :begin)
-  store.act("ann", "pump", :write("isolation", "breaker open"))
+  store.act("ann", "pump", :change("isolation", "breaker open"))
   store.act("ann", "pump", :read(["isolation", "rules"]))
-  store.act("ann", "pump", :write("permit", "draft"))
-  store.act("ann", "pump", :write("order", "new seal"))
+  store.act("ann", "pump", :change("permit", "draft"))
+  store.act("ann", "pump", :release_reads)
+  store.act("ann", "pump", :change("order", "new seal"))
   store.act("bob", "fan", :begin)
   store
 }
@@ -20,7 +21,7 @@ fn day_shift() -> Store {
 test "edits are private until they commit" {
   var store = day_shift()
   expect store.documents.is_empty() and store.text_seen_by("pump", "permit") == "draft"
-  store.act("ann", "pump", :write("order", none))
+  store.act("ann", "pump", :change("order", none))
   store.act("ann", "pump", :commit)
   expect store.documents == Map.of_pairs([("isolation", "breaker open"), ("permit", "draft")])
   expect store.act("ann", "pump", :commit) fails :not_open("pump")
@@ -29,10 +30,10 @@ test "edits are private until they commit" {
 test "locks keep others out until an abort drops the edits" {
   var store = day_shift()
   expect store.act("bob", "fan", :read(["log", "permit"])) fails :locked("permit", "pump", "ann")
-  expect store.act("bob", "fan", :write("rules", "none")) fails :locked("rules", "pump", "ann")
+  expect store.act("bob", "fan", :change("rules", "none")) fails :locked("rules", "pump", "ann")
   store.act("bob", "fan", :read(["rules"]))
   store.act("ann", "pump", :abort)
-  store.act("bob", "fan", :write("rules", "none"))
+  store.act("bob", "fan", :change("rules", "none"))
   expect store.documents.is_empty()
 }
 
@@ -51,9 +52,13 @@ test "a handover commits the finished part, and passes on the rest with its lock
 
   // The permit read the isolation, so that can be read now, but still can't be changed.
   store.act("bob", "fan", :read(["isolation"]))
-  expect store.act("bob", "fan", :write("isolation", none)) fails :locked("isolation", "pump", "cy")
+  expect store.act("bob", "fan", :change("isolation", none)) fails :locked(
+    "isolation",
+    "pump",
+    "cy",
+  )
   expect store.act("bob", "fan", :read(["permit"])) fails :locked("permit", "pump", "cy")
-  store.act("bob", "fan", :write("order", "two seals"))
+  store.act("bob", "fan", :change("order", "two seals"))
 }
 
 test "a part that depends on the rest isn't committed" {
@@ -103,5 +108,5 @@ test "only the owner of both transactions joins them, and their locks go along" 
   store.act("ann", "pump", :hand_over("bob", Set()))
   store.act("bob", "fan", :join("pump"))
   store.act("ann", "pump", :begin)
-  expect store.act("ann", "pump", :write("rules", none)) fails :locked("rules", "fan", "bob")
+  expect store.act("ann", "pump", :change("rules", none)) fails :locked("rules", "fan", "bob")
 }

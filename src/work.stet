@@ -5,7 +5,7 @@ import ./locks { Locks, covers, is_within }
 
 pub type Work {
   pub readonly edits: Edits,
-  // What was read since the last edit. The next one takes these.
+  // Each new edit records these.
   pub readonly unused_reads: Set<Document>,
   pub readonly locks: Locks,
 }
@@ -79,14 +79,19 @@ pub fn Work.release_reads(edit self) {
 }
 
 pub fn Work.add(edit self, number: Number, author: Operator, document: Document, text: Text?) {
-  // The edit records all that was read for it.
+  // The edit records every standing read, and ends only that of its own document.
   claim @edits.get(number) == Edit { author, document, text, reads: old @unused_reads }
-  claim @unused_reads.is_empty()
+  claim every other: Document {
+    @unused_reads.has(other) == ((old @unused_reads).has(other) and other != document)
+  }
 
-  change = Edit { author, document, text, reads: replace(edit @unused_reads, Set()) }
   @locks.writes.add(document)
-  @edits[number] = change
+  @edits[number] = Edit { author, document, text, reads: @unused_reads }
+  @unused_reads.swap_remove(document)
 }
+
+// Ends the standing reads, just after an edit has recorded them. So their locks are still needed.
+pub fn Work.use_up_reads(edit self) { @unused_reads = Set() }
 
 // Returns the newest edit to a document.
 pub fn Work.latest(self, document: Str) -> read Edit? {

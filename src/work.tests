@@ -4,16 +4,21 @@ fn permit_work() -> Work {
   work.add(1, "ann", "isolation", "breaker open")
   work.note_reads(["isolation"])
   work.add(2, "ann", "permit", "draft")
+  work.release_reads()
   work.note_reads(["rules"])
   work
 }
 
-test "a read belongs to the next edit only" {
+test "a read belongs to each later edit, up to one of that document" {
   var work = permit_work()
   work.add(3, "ann", "permit", none)
-  expect work.edits.map((_, change) => change.reads.keys()) == [[], ["isolation"], ["rules"]]
   expect work.latest("permit") == work.edits[3]
   expect work.latest("rules") is none
+
+  work.add(4, "ann", "rules", "edition 5")
+  work.add(5, "ann", "log", "quiet")
+  expect work.edits.map((_, change) => change.reads.keys())
+    == [[], ["isolation"], ["rules"], ["rules"], []]
 }
 
 test "each side of a division keeps the locks that it needs, and no others" {

@@ -10,6 +10,7 @@ edits=5000
   for n in $(seq "$edits"); do
     echo "read outage form/$((n - 1))"
     echo "set outage form/$n 'step $n is signed off'"
+    echo "release outage"
   done
 } | "$PROGRAM" plant --as ann run > /dev/null
 
