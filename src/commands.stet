@@ -6,8 +6,8 @@ import ./edits { Document, Number }
 pub type Command =
   | init  // make an empty store
   | begin(transaction: Word)  // open a transaction
-  | read(transaction: Word, documents: Words)  // read and lock documents for the next edit
-  | release(transaction: Word)  // give up the reads that no edit has used
+  | read(transaction: Word, documents: Words)  // read and lock documents for later edits
+  | release(transaction: Word)  // end the reads, so later edits don't record them
   | set(transaction: Word, document: Word, text: Contents)  // an edit that writes a document
   | delete(transaction: Word, document: Word)  // an edit that deletes one
   | commit(transaction: Word)  // commit every edit, and close the transaction

@@ -58,7 +58,7 @@ pub fn execute(edit storage: Storage, operator: Operator?, command: Command) -> 
     }
     :release(name) => {
       act(edit storage, operator, name, :release_reads)
-      ["{name}: released its unused reads"]
+      ["{name}: released its standing reads"]
     }
     :set(name, document, text) => [write(edit storage, operator, name, document, text)]
     :delete(name, document) => [write(edit storage, operator, name, document, none)]

@@ -48,7 +48,7 @@ test "locks last until they're released or aborted" with scenarios {
     _ = reply("--as ann read pump log")
     expect run_command("plant --as bob set fan log quiet")
       == refused("log is locked by pump, which belongs to ann")
-    expect reply("--as ann release pump") == "pump: released its unused reads"
+    expect reply("--as ann release pump") == "pump: released its standing reads"
     _ = reply("--as bob set fan log quiet")
     expect run_command("plant --as bob abort pump") == refused("pump belongs to ann")
     expect reply("--as ann abort pump") == "pump: dropped @1 @2 @3 and closed"

@@ -209,7 +209,7 @@ fn Model.check_reads(self, name: Str, store: Store) {
   work = store.open[name].work
   for number, change in work.edits { expect change.reads == @numbered(number).documents_read() }
   own = @standing.filter(standing => standing.holder == name)
-  expect work.unused_reads == Set.of(own.map(standing => standing.sighting.document))
+  expect work.standing_reads == Set.of(own.map(standing => standing.sighting.document))
 }
 
 // A transaction has just the locks that its work needs, so the sheet shows no others.

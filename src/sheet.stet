@@ -49,8 +49,8 @@ fn edit_lines(work: Work) -> List<Text> {
     }
   }
 
-  if not work.unused_reads.is_empty() {
-    body.push("read for the next edit: {listed(work.unused_reads)}")
+  if not work.standing_reads.is_empty() {
+    body.push("read for the next edit: {listed(work.standing_reads)}")
   }
 
   body

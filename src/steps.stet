@@ -31,7 +31,7 @@ pub type Refusal =
   | locked(document: Document, transaction: Name, owner: Operator)
   | no_such_edit(transaction: Name, number: Number)
   | needs_extras(extras: List<Extra>)
-  | unused_read(transaction: Name, document: Document)
+  | standing_read(transaction: Name, document: Document)
   | joins_itself
 
 // Whether the action commits this edit of its transaction.

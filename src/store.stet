@@ -87,7 +87,7 @@ pub fn Store.text_seen_by(self, name: Str, document: Str) -> Text? {
 }
 
 spec fn Store.has_standing_read(self, name: Name, document: Document) -> Bool {
-  @open.get(name) is some(transaction) and transaction.work.unused_reads.has(document)
+  @open.get(name) is some(transaction) and transaction.work.standing_reads.has(document)
 }
 
 spec fn Store.has_standing_read_after(self, step: Step, name: Name, document: Document) -> Bool {
@@ -267,7 +267,7 @@ pub fn Store.apply(edit self, step: Step) {
         author: step.operator,
         document,
         text,
-        reads: (old @open)[step.transaction].work.unused_reads,
+        reads: (old @open)[step.transaction].work.standing_reads,
       }
   }
 
@@ -320,8 +320,8 @@ fn Store.read(edit self, name: Str, documents: [Document]) {
       and after.owner == before.owner
       and identical(after.work.edits, before.work.edits)
       and every document: Document {
-        after.work.unused_reads.has(document)
-          == (before.work.unused_reads.has(document) or documents.has(document))
+        after.work.standing_reads.has(document)
+          == (before.work.standing_reads.has(document) or documents.has(document))
       }
   }
 
@@ -349,11 +349,11 @@ fn Store.write(edit self, name: Str, document: Document, text: Text?) {
       and @open.get(name) is some(after)
       and after.owner == before.owner
       and (every other: Document {
-        after.work.unused_reads.has(other)
-          == (before.work.unused_reads.has(other) and other != document)
+        after.work.standing_reads.has(other)
+          == (before.work.standing_reads.has(other) and other != document)
       })
       and after.work.edits.get(@last_number)
-        == Edit { author: before.owner, document, text, reads: before.work.unused_reads }
+        == Edit { author: before.owner, document, text, reads: before.work.standing_reads }
       and every number: Number {
         number == @last_number
           or identical(after.work.edits.get(number), before.work.edits.get(number))
@@ -418,7 +418,7 @@ fn Store.commit_part(edit self, name: Str, part: Set<Number>) {
     other == name or identical(@open.get(other), (old @open).get(other))
   }
 
-  claim identical(@open[name].work.unused_reads, (old @open)[name].work.unused_reads)
+  claim identical(@open[name].work.standing_reads, (old @open)[name].work.standing_reads)
 
   claim if succeeds {
     every number, change in before {
@@ -467,8 +467,8 @@ fn Store.split(edit self, name: Str, part: Set<Number>, into: Str, owner: Str) {
   claim if succeeds {
     @owner_of(into) == owner
       and @owner_of(name) == (old self).owner_of(name)
-      and @open[into].work.unused_reads.is_empty()
-      and identical(@open[name].work.unused_reads, (old @open)[name].work.unused_reads)
+      and @open[into].work.standing_reads.is_empty()
+      and identical(@open[name].work.standing_reads, (old @open)[name].work.standing_reads)
   }
 
   if @open.has(into) { fail Refusal.already_open(into) }
@@ -480,13 +480,13 @@ fn Store.split(edit self, name: Str, part: Set<Number>, into: Str, owner: Str) {
   @open[into] = Transaction { owner, work: moved }
 }
 
-// Says why the locks of a part conflict with those of the rest. An unused read comes first, since
+// Says why the locks of a part conflict with those of the rest. A standing read comes first, since
 // the extras wouldn't be enough while it's there.
 fn split_refusal(name: Str, work: Work, part: Set<Number>) -> Refusal {
   extras = dependencies.extras(work.edits, part, :split)
   for number in part.keys() + extras.map(extra => extra.number) {
     document = work.edits[number].document
-    if work.unused_reads.has(document) { return :unused_read(name, document) }
+    if work.standing_reads.has(document) { return :standing_read(name, document) }
   }
 
   :needs_extras(extras)
@@ -500,9 +500,9 @@ fn Store.join(edit self, name: Str, other_name: Str) {
       and @open.get(name) is some(joined)
       and joined.owner == (old @open)[name].owner
       and every document: Document {
-        joined.work.unused_reads.has(document)
-          == ((old @open)[name].work.unused_reads.has(document)
-            or (old @open)[other_name].work.unused_reads.has(document))
+        joined.work.standing_reads.has(document)
+          == ((old @open)[name].work.standing_reads.has(document)
+            or (old @open)[other_name].work.standing_reads.has(document))
       }
   }
 

@@ -96,7 +96,7 @@ test "a split can't take away what was read for the next edit" {
   var store = day_shift()
   split: Action = :split(Set.of([3]), "seal", "cy")
   store.act("ann", "pump", :read(["order"]))
-  expect store.act("ann", "pump", split) fails :unused_read("pump", "order")
+  expect store.act("ann", "pump", split) fails :standing_read("pump", "order")
   store.act("ann", "pump", :release_reads)
   store.act("ann", "pump", split)
 }

@@ -50,8 +50,8 @@ pub fn refusal(reason: Refusal) -> Text {
       reasons = extras.map(extra => "\n  {dependency(extra.link)}").join("")
       "{numbers(extras.map(extra => extra.number))} must go with this part{reasons}"
     }
-    :unused_read(name, document) =>
-      "{name} has read {document} for its next edit, so make that edit or release the read first"
+    :standing_read(name, document) =>
+      "{name} has read {document} for its next edit, so release the read first"
     :joins_itself => "a transaction can't be joined to itself"
   }
 }

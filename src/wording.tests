@@ -7,7 +7,7 @@ test refusal {
   :not_owner("pump", "ann")     => "pump belongs to ann"
   :locked("log", "pump", "ann") => "log is locked by pump, which belongs to ann"
   :no_such_edit("pump", 9)      => "pump has no edit @9"
-  :unused_read("pump", "log")   => "pump has read log for its next edit, so make that edit or release the read first"
+  :standing_read("pump", "log") => "pump has read log for its next edit, so release the read first"
   :joins_itself                 => "a transaction can't be joined to itself"
 }
 

@@ -39,5 +39,5 @@ test "releasing reads keeps the locks that edits need" {
   var work = permit_work()
   work.note_reads(["isolation"])
   work.release_reads()
-  expect work.unused_reads.is_empty() and work.locks.reads.keys() == ["isolation"]
+  expect work.standing_reads.is_empty() and work.locks.reads.keys() == ["isolation"]
 }
