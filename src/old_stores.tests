@@ -31,3 +31,32 @@ test "an earlier build's store has the same work, and that work can be finished"
     expect run_command("plant run", input: night_shift) == CommandResult { stdout: night_replies }
   })
 }
+
+test "an earlier build's unused reads stand, and those that it used up stay so" with scenarios {
+  new_edits = "bob: set fan a 1\nbob: set fan b 2\nann: set seal c 3"
+  with_old_store(if each(false, true) { with_checkpoint } else { only_steps }, () => {
+    expect run_command("plant run", input: new_edits).exit_code == 0
+    sheet = old_sheet
+      .replace("seal         2", "seal         3")
+      .replace("fan          4", "fan          6")
+      .replace("      read drawing\n", "      read drawing\n    @23 by ann: set c \"3\"\n")
+      .replace(
+        "    read for the next edit: checklist",
+        """
+              @21 by bob: set a "1"
+                read checklist
+              @22 by bob: set b "2"
+                read checklist
+              read for the next edit: checklist
+          """,
+      )
+      .replace("    write  log\n", "    write  c\n    write  log\n")
+      .replace("    write  isolation\n", "    write  a\n    write  b\n    write  isolation\n")
+    expect run_command("plant sheet") == CommandResult { stdout: sheet }
+
+    // This takes the log past the size at which it makes a checkpoint.
+    filler = "begin filler\nset filler padding {"x".repeat(66_000)}\nabort filler"
+    expect run_command("plant --as di run", input: filler).exit_code == 0
+    expect run_command("plant sheet") == CommandResult { stdout: sheet }
+  })
+}
