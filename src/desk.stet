@@ -66,7 +66,7 @@ pub fn execute(edit storage: Storage, operator: Operator?, command: Command) -> 
     :check(name, choices, options) => {
       purpose: dependencies.Purpose = if options.split { :split } else { :commit }
       part = choose(storage.state.store, name, choices, purpose, with_extras: false)
-      _ = storage.state.store.divide(name, part, purpose)
+      storage.state.store.check_part(name, part, purpose)
       verdict = if options.split { "can be split off" } else { "can commit early" }
       ["{name}: {wording.numbers(part.keys())} {verdict}"]
     }

@@ -6,26 +6,26 @@ pub fn is_allowed(edits: Edits, part: Set<Number>) -> Bool {
   claim result == is_self_contained(edits, part)
 
   numbers = in_order(edits)
-  var left_behind = Locks {}
-  for at, number in numbers {
-    invariant every i in 0..at {
-      part.has(numbers[i]) or covers(left_behind, edits[numbers[i]])
+  var going_ahead = Locks {}
+  for at, number in reverse numbers {
+    invariant every j in at..numbers.size {
+      not part.has(numbers[j]) or covers(going_ahead, edits[numbers[j]])
     }
 
-    invariant every document in left_behind.writes {
-      any i in 0..at {
-        not part.has(numbers[i]) and edits[numbers[i]].document == document
+    invariant every document in going_ahead.writes {
+      any j in at..numbers.size {
+        part.has(numbers[j]) and edits[numbers[j]].document == document
       }
     }
 
-    invariant every document in left_behind.reads {
-      any i in 0..at {
-        not part.has(numbers[i]) and edits[numbers[i]].reads.has(document)
+    invariant every document in going_ahead.reads {
+      any j in at..numbers.size {
+        part.has(numbers[j]) and edits[numbers[j]].reads.has(document)
       }
     }
 
-    invariant every j in 0..at {
-      every i in 0..j {
+    invariant every j in at..numbers.size {
+      every i in at..j {
         if part.has(numbers[j]) and not part.has(numbers[i]) {
           not clash(edits[numbers[j]], edits[numbers[i]])
         }
@@ -33,10 +33,9 @@ pub fn is_allowed(edits: Edits, part: Set<Number>) -> Bool {
     }
 
     change = edits[number]
-    if not part.has(number) {
-      left_behind.add(change)
-    } else if left_behind.blocks_write(change.document)
-        or change.reads.any(document => left_behind.blocks_read(document)) {
+    if part.has(number) {
+      going_ahead.add(change)
+    } else if going_ahead.blocks_edit(change) {
       return false
     }
   }

@@ -49,6 +49,10 @@ pub fn Locks.blocks_write(self, document: Str) -> Bool {
   @writes.has(document) or @reads.has(document)
 }
 
+pub fn Locks.blocks_edit(self, change: Edit) -> Bool {
+  @blocks_write(change.document) or @writes.has_any(change.reads)
+}
+
 // Whether two different transactions may hold these locks at the same time.
 pub fn Locks.is_compatible(self, other: Locks) -> Bool {
   // The store's own rule on locks calls this, so here is what it means.

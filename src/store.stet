@@ -376,8 +376,8 @@ fn Store.commit(edit self, name: Str) {
   @open.swap_remove(name)
 }
 
-// Returns the part and the rest, or refuses if they can't go their own ways.
-pub fn Store.divide(self, name: Str, part: Set<Number>, purpose: Purpose) -> (Work, Work) {
+// Refuses if the part and the rest can't go their own ways.
+pub fn Store.check_part(self, name: Str, part: Set<Number>, purpose: Purpose) {
   require @open.has(name)
 
   claim if purpose is :commit { succeeds == @open[name].work.may_commit(part) }
@@ -388,15 +388,12 @@ pub fn Store.divide(self, name: Str, part: Set<Number>, purpose: Purpose) -> (Wo
     if not work.edits.has(number) { fail Refusal.no_such_edit(name, number) }
   }
 
-  (chosen, rest) = work.divided(part)
   match purpose {
     :commit => if not early_commit.is_allowed(work.edits, part) {
       fail Refusal.needs_extras(dependencies.extras(work.edits, part, :commit))
     }
-    :split => if not chosen.locks.is_compatible(rest.locks) { fail split_refusal(name, work, part) }
+    :split => if not work.can_separate(part) { fail split_refusal(name, work, part) }
   }
-
-  (chosen, rest)
 }
 
 fn Store.commit_part(edit self, name: Str, part: Set<Number>) {
@@ -436,10 +433,10 @@ fn Store.commit_part(edit self, name: Str, part: Set<Number>) {
       or any number, change in before { part.has(number) and change.document == document }
   }
 
-  (finished, rest) = @divide(name, part, :commit)
-  proof may_hold_fewer(self, name, rest.locks)
+  @check_part(name, part, :commit)
+  finished = @open[name].work.remove(part)
+  proof may_hold_fewer(old self, name, @open[name].work.locks)
   publish(edit @documents, finished.edits)
-  @open[name].work = rest
 }
 
 fn Store.split(edit self, name: Str, part: Set<Number>, into: Str, owner: Str) {
@@ -472,11 +469,12 @@ fn Store.split(edit self, name: Str, part: Set<Number>, into: Str, owner: Str) {
   }
 
   if @open.has(into) { fail Refusal.already_open(into) }
-  (moved, rest) = @divide(name, part, :split)
-  proof may_hold_fewer(self, name, moved.locks)
-  proof may_hold_fewer(self, name, rest.locks)
+  @check_part(name, part, :split)
+  moved = @open[name].work.remove(part)
+  spec rest = @open[name].work
+  proof may_hold_fewer(old self, name, moved.locks)
+  proof may_hold_fewer(old self, name, rest.locks)
   proof fewer_stay_compatible(moved.locks, moved.locks, rest.locks)
-  @open[name].work = rest
   @open[into] = Transaction { owner, work: moved }
 }
 

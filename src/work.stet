@@ -1,6 +1,6 @@
 // The unfinished edits of one transaction, kept together with their locks.
 import bytes { Bytes }
-import ./edits { Document, Edit, Edits, Number, Operator, clash, is_self_contained }
+import ./edits { Document, Edit, Edits, Number, Operator, clash, in_order, is_self_contained }
 import ./locks { Locks, covers, is_within }
 
 pub type Work {
@@ -60,11 +60,55 @@ proof fn locks_conflict_as_work_does(part: Work, rest: Work) {
   }
 }
 
-// Holds just the locks that these edits and reads need.
-fn Work.of(take edits: Edits, take standing_reads: Set<Document>) -> Work {
-  var locks = Locks.of(edits)
-  locks.reads.add_all(standing_reads)
-  Work { edits, standing_reads, locks }
+// Holds just the locks that these edits need.
+fn Work.of(take edits: Edits) -> Work {
+  locks = Locks.of(edits)
+  Work { edits, standing_reads: Set(), locks }
+}
+
+fn Work.drop_spare_locks(edit self) {
+  claim @has_no_spare_lock() and is_within(@locks, old @locks)
+
+  spare = read_by_none(@edits, @locks.reads.difference(@standing_reads))
+  @locks.reads.remove_all(spare)
+  @locks.writes = Set.of(@edits.map((_, change) => change.document))
+}
+
+// Returns those of the documents that no edit has read.
+fn read_by_none(edits: Edits, take documents: Set<Document>) -> Set<Document> {
+  claim every document: Document {
+    result.has(document)
+      == ((old documents).has(document)
+        and every _, change in edits { not change.reads.has(document) })
+  }
+
+  // While reads stand, an edit has most of those of the edits before it. So starting from the
+  // newest leaves few to look for.
+  numbers = in_order(edits)
+  for at, number in reverse numbers {
+    invariant every document: Document {
+      documents.has(document)
+        == ((old documents).has(document)
+          and every i in at..numbers.size { not edits[numbers[i]].reads.has(document) })
+    }
+
+    subtract(edit documents, edits[number].reads)
+  }
+
+  documents
+}
+
+// This is `remove_all`, except that it only goes through the smaller set.
+fn subtract(edit documents: Set<Document>, others: Set<Document>) {
+  claim every document: Document {
+    documents.has(document) == ((old documents).has(document) and not others.has(document))
+  }
+
+  if documents.size < others.size {
+    documents.remove_all(others)
+  } else {
+    for document in others { documents.swap_remove(document) }
+  }
 }
 
 pub fn Work.note_reads(edit self, documents: [Document]) {
@@ -77,7 +121,8 @@ pub fn Work.release_reads(edit self) {
   claim identical(@edits, old @edits) and is_within(@locks, old @locks)
   claim @standing_reads.is_empty() and @has_no_spare_lock()
 
-  self = Work.of(@edits, Set())
+  @standing_reads = Set()
+  @drop_spare_locks()
 }
 
 pub fn Work.add(edit self, number: Number, author: Operator, document: Document, text: Text?) {
@@ -110,26 +155,35 @@ pub fn Work.latest(self, document: Str) -> read Edit? {
   @edits.get(try numbers.max())
 }
 
-// Returns the edits in `part`, and then the rest, which keeps the standing reads.
-pub fn Work.divided(self, part: Set<Number>) -> (Work, Work) {
+pub fn Work.can_separate(self, part: Set<Number>) -> Bool {
+  claim result == @is_separable(part)
+
+  moving = Locks.of(@edits.filter((number, _) => part.has(number)))
+  not moving.writes.has_any(@standing_reads)
+    and @edits.all((number, left) => part.has(number) or not moving.blocks_edit(left))
+}
+
+// Takes out the edits in `part`, and returns them. The standing reads stay.
+pub fn Work.remove(edit self, part: Set<Number>) -> Work {
   // Each edit goes to one side, unchanged.
   claim every number: Number {
     if part.has(number) {
-      identical(result.0.edits.get(number), @edits.get(number)) and not result.1.edits.has(number)
+      identical(result.edits.get(number), (old @edits).get(number)) and not @edits.has(number)
     } else {
-      identical(result.1.edits.get(number), @edits.get(number)) and not result.0.edits.has(number)
+      identical(@edits.get(number), (old @edits).get(number)) and not result.edits.has(number)
     }
   }
 
-  claim is_within(result.0.locks, @locks) and is_within(result.1.locks, @locks)
-  claim result.0.has_no_spare_lock() and result.1.has_no_spare_lock()
-  claim result.0.locks.is_compatible(result.1.locks) == @is_separable(part)
-  claim result.0.standing_reads.is_empty() and identical(result.1.standing_reads, @standing_reads)
+  claim is_within(result.locks, old @locks) and is_within(@locks, old @locks)
+  claim result.has_no_spare_lock() and @has_no_spare_lock()
+  claim result.locks.is_compatible(@locks) == (old self).is_separable(part)
+  claim result.standing_reads.is_empty() and identical(@standing_reads, old @standing_reads)
 
-  chosen = Work.of(@edits.filter((number, _) => part.has(number)), Set())
-  rest = Work.of(@edits.filter((number, _) => not part.has(number)), @standing_reads)
-  proof locks_conflict_as_work_does(chosen, rest)
-  (chosen, rest)
+  chosen = Work.of(@edits.filter((number, _) => part.has(number)))
+  @edits.retain((number, _) => not part.has(number))
+  @drop_spare_locks()
+  proof locks_conflict_as_work_does(chosen, self)
+  chosen
 }
 
 pub fn Work.absorb(edit self, other: Work) {

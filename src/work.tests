@@ -22,15 +22,16 @@ test "a read belongs to each later edit, up to one of that document" {
 }
 
 test "each side of a division keeps the locks that it needs, and no others" {
-  (part, rest) = permit_work().divided(Set.of([1]))
+  var rest = permit_work()
+  part = rest.remove(Set.of([1]))
   expect part.locks.writes.keys() == ["isolation"] and part.locks.reads.is_empty()
   expect rest.locks.writes.keys() == ["permit"]
   expect rest.locks.reads.keys() == ["isolation", "rules"]
 }
 
 test "absorbing undoes a division" {
-  (part, rest) = permit_work().divided(Set.of([each(1, 2)]))
-  var whole = copy part
+  var rest = permit_work()
+  var whole = rest.remove(Set.of([each(1, 2)]))
   whole.absorb(rest)
   expect whole == permit_work()
 }
