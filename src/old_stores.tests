@@ -7,6 +7,9 @@
 // The build of commit b257312 made old_stores/first/, by running day.txt and then evening.txt.
 // steps/ has only those steps. In checkpoint/, a filler transaction was begun and aborted between
 // the two until the log made a checkpoint. The .out files are what that build then printed.
+//
+// The build of commit 2ae0267 made old_stores/second/, by running morning.txt on first/steps/. So
+// its log has edits from before reads stood, and from after.
 import server/scenarios { CommandResult, run_command, write_file }
 import ./main
 
@@ -16,6 +19,8 @@ const old_sheet: Str = embed "old_stores/first/sheet.out"
 const old_list: Str = embed "old_stores/first/list.out"
 const night_shift: Str = embed "old_stores/first/night.txt"
 const night_replies: Str = embed "old_stores/first/night.out"
+const mixed_steps = embed "old_stores/second/steps/"
+const mixed_sheet: Str = embed "old_stores/second/sheet.out"
 
 fn with_old_store(files: [(Str, [u8])], scene: fn()) {
   scenarios.run(main.main, autostart: false, () => {
@@ -58,5 +63,11 @@ test "an earlier build's unused reads stand, and those that it used up stay so" 
     filler = "begin filler\nset filler padding {"x".repeat(66_000)}\nabort filler"
     expect run_command("plant --as di run", input: filler).exit_code == 0
     expect run_command("plant sheet") == CommandResult { stdout: sheet }
+  })
+}
+
+test "a log with edits from both rules on reads has the same work" with scenarios {
+  with_old_store(mixed_steps, () => {
+    expect run_command("plant sheet") == CommandResult { stdout: mixed_sheet }
   })
 }
