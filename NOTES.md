@@ -1,21 +1,7 @@
 # Notes
 
 ## Open questions
-- **Will a transaction have thousands of edits, and be committed or split a piece at a time?** Taken
-  as no. That makes every command slow for a while (README.md has the times). Avoiding it takes an
-  index of each transaction's edits and shared histories, which changes the store's layout.
-- **Should names that look alike be the same name?** Today they're compared exactly, so `permit` with
-  a pasted zero-width space, or an accent that's encoded another way, is another document with its
-  own lock, or another operator. Merging or refusing such names could strand work that has them.
-- **What does an edit depend on?** Taken to be every earlier open edit that wrote what it read,
-  wrote what it writes, or read what it writes. Without the last, the work that's handed over could
-  rest on a reading that the committed part has already replaced.
-- **May two open transactions depend on each other?** Taken as no, so that either can commit or
-  abort by itself. A split that leaves both halves open needs them to be independent both ways.
-- **Does the next owner have to accept a handover?** Taken as no: it's one step, made by the owner.
-  So `--to bbo` gives the work to a mistyped name, and only `--as bbo` can pass it on.
-- **Who is an operator?** Any name. Nobody signs in, so the account that owns the store's files can
-  act under any name.
+None.
 
 ## Rules that must always hold
 1. A part commits early only if it depends on nothing left uncommitted.
@@ -40,11 +26,12 @@
 - A split that would take away an edit to a document with a standing read is refused until the read
   ends. That's the reason given even if the edit is only one of the extras that the split needs.
 - In a store from before reads stood, each edit keeps just the reads that it had, and reads that
-  were used up stay used up. Its unused reads stand.
+  were used up stay used up. Its unused reads stand. Once this build has made an edit in a store, an
+  earlier build may refuse to open it.
 - A transaction stays open when `commit-part`, `hand-over` or `split` takes its last edit.
 - An abort doesn't undo the parts that were committed early.
 - A transaction's history goes when it closes, and its name is then free. Edits' numbers aren't reused.
-- Names are one word that doesn't begin with `@`, and are compared exactly. Times are in UTC.
+- Names are one word that doesn't begin with `@`. Times are in UTC.
 - A text is shown as a JSON string, with nothing lost. Only `get` prints it raw, with a newline added.
 - If `--as`, `--to` or `--into` is given twice, the last one counts.
 - A script with a mistyped line doesn't start. One that's stopped later keeps the steps that it made.
