@@ -61,6 +61,7 @@ test "every document that a command reads is locked, and goes with the next edit
     _ = reply("--as bob begin fan")
     _ = reply("--as ann read pump log order tags")
     _ = reply("--as ann set pump report done")
+    _ = reply("--as ann release pump")
     for document in ["log", "tags"] {
       expect run_command("plant --as bob set fan {document} x")
         == refused("{document} is locked by pump, which belongs to ann")
