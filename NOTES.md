@@ -17,6 +17,10 @@ None.
 9. A later build opens my store with the same owners, edits, reads, locks and documents.
 10. No edit commits ahead of an open edit that I had read, if that read still stood when I made it.
 11. While my edit is open, nobody else changes a document whose read stood when I made it.
+12. Every edit that I commit is on record exactly once, even after a kill, and no open or aborted
+    edit is.
+13. What's on record never changes or goes, and a document's last entry agrees with `get`.
+14. The record names just the edits whose results I read, and just the owners that my edit had.
 
 ## Other rules
 - A step that meets a lock is refused at once, and names the holder. Nothing waits, so nothing deadlocks.
@@ -26,14 +30,17 @@ None.
 - A split that would take away an edit to a document with a standing read is refused until the read
   ends. That's the reason given even if the edit is only one of the extras that the split needs.
 - In a store from before reads stood, each edit keeps just the reads that it had, and reads that
-  were used up stay used up. Its unused reads stand. Once this build has made an edit in a store, an
-  earlier build may refuse to open it.
+  were used up stay used up. Its unused reads stand.
+- Once this build has made a step in a store, a build from before the record refuses to open it.
 - A transaction stays open when `commit-part`, `hand-over` or `split` takes its last edit.
 - An abort doesn't undo the parts that were committed early.
-- A transaction's history goes when it closes, and its name is then free. Edits' numbers aren't reused.
+- A transaction's history leaves the sheet when it closes, and its name is then free. Edits' numbers
+  aren't reused.
 - Names are one word that doesn't begin with `@`. Times are in UTC.
 - A text is shown as a JSON string, with nothing lost. Only `get` prints it raw, with a newline added.
-- If `--as`, `--to` or `--into` is given twice, the last one counts.
+- If `--as`, `--to`, `--into` or `--at` is given twice, the last one counts.
+- An edit's number is `@` and digits, below 2^63. Anything else after `--at` is a mistyped command.
+- Names are put in order by their bytes, so `Z` comes before `a`, and `fan/10` before `fan/2`.
 - A script with a mistyped line doesn't start. One that's stopped later keeps the steps that it made.
 - `try` only gets a script past a refusal. A failed disk or a lost reply still stops it.
 - Runs take turns at a store, and a script keeps its turn until it ends.
