@@ -12,6 +12,17 @@ pub data Edit {
   document: Document,
   text: Text?,  // none deletes the document
   reads: Set<Document>,
+  // Those who held it before its present owner, in order. Earlier builds didn't save them, so an
+  // edit from one of their checkpoints begins with a none, which stands for any that it had.
+  former_owners: List<Operator?> = [none],
+}
+
+// Whether `after` is the same edit, except that `giver` is a former owner if it has changed hands.
+pub spec fn is_passed_on(change: Edit, giver: Operator, receiver: Operator, after: Edit?) -> Bool {
+  after is some(now)
+    and identical(now, Edit { ..change, former_owners: now.former_owners })
+    and now.former_owners
+      == if giver == receiver { change.former_owners } else { change.former_owners + [some(giver)] }
 }
 
 // Whether the order of the two edits matters, because one writes what the other reads or writes.

@@ -8,7 +8,16 @@ import ./store { Store }
 
 // What a read returned.
 data Sighting { document: Text, text: Text? }
-data OpenEdit { number: Int, holder: Text, document: Text, text: Text?, saw: List<Sighting> }
+
+data OpenEdit {
+  number: Int,
+  holder: Text,
+  document: Text,
+  text: Text?,
+  saw: List<Sighting>,
+  held_by: List<Text> = [],
+}
+
 data StandingRead { holder: Text, sighting: Sighting }
 
 data Model {
@@ -157,6 +166,14 @@ fn Model.remember(edit self, step: Step) {
   @steps.push(step)
 }
 
+// This looks at who holds each edit now, and not at what the step was.
+fn Model.note_owners(edit self) {
+  for edit change in @edits {
+    owner = @owners[change.holder]
+    if change.held_by.last() != owner { change.held_by.push(owner) }
+  }
+}
+
 fn Model.accepts(self, step: Step) -> Bool {
   var trial = copy self
   trial.apply(step)
@@ -203,6 +220,13 @@ fn Model.numbered(self, number: Int) -> OpenEdit {
 }
 
 fn OpenEdit.documents_read(self) -> Set<Text> { Set.of(@saw.map(sighting => sighting.document)) }
+
+fn Model.check_owners(self, name: Str, store: Store) {
+  for number, change in store.open[name].work.edits {
+    former = change.former_owners.map(owner => copy (owner else panic("each owner is known")))
+    expect former + [store.open[name].owner] == @numbered(number).held_by
+  }
+}
 
 // Each edit has just the reads that stood when it was made, and the right ones still stand.
 fn Model.check_reads(self, name: Str, store: Store) {
@@ -269,6 +293,7 @@ test "the store agrees with the model" (seed: u64) {
 
     expect was_accepted == model.apply(step)
     if was_accepted { model.remember(step) }
+    model.note_owners()
     if rng.below(20) == 0 {
       state = bytes.try_decode<State>(bytes.encode(state)) else panic("a checkpoint can't be read")
     }
@@ -278,6 +303,7 @@ test "the store agrees with the model" (seed: u64) {
     for name, transaction in store.open {
       expect transaction.owner == model.owners[name]
       expect Set.of(transaction.work.edits.keys()) == model.numbers_of(name)
+      model.check_owners(name, store)
       model.check_reads(name, store)
       model.check_locks(name, store)
       expect state.history.events_of(name).map(event => event.step)

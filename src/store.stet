@@ -2,7 +2,9 @@
 import bytes { Bytes }
 import ./dependencies { Purpose }
 import ./early_commit
-import ./edits { Document, Edit, Edits, Number, Operator, clash, in_order, is_self_contained }
+import ./edits {
+  Document, Edit, Edits, Number, Operator, clash, in_order, is_passed_on, is_self_contained,
+}
 import ./locks { Locks, fewer_stay_compatible, is_within }
 import ./steps { Name, Refusal, Step, commits, holder_after }
 import ./work { Work }
@@ -190,13 +192,14 @@ pub fn Store.apply(edit self, step: Step) {
     }
   }
 
-  // An edit stays open, and unchanged, until its own transaction commits it or aborts.
+  // An edit stays open until its own transaction commits it or aborts. It's unchanged, except that
+  // it gains a former owner just when it changes hands.
   claim if succeeds {
     every name, before in old @open {
       every number, change in before.work.edits {
         (name == step.transaction and (commits(step.action, number) or step.action is :abort))
           or (@open.get(holder_after(step, name, number)) is some(after)
-            and identical(after.work.edits.get(number), change))
+            and is_passed_on(change, before.owner, after.owner, after.work.edits.get(number)))
       }
     }
   }
@@ -245,7 +248,8 @@ pub fn Store.apply(edit self, step: Step) {
     @open.get(step.transaction) is some(after)
       and after.owner == to
       and every number, change in (old @open)[step.transaction].work.edits {
-        committing.has(number) or identical(after.work.edits.get(number), change)
+        committing.has(number)
+          or is_passed_on(change, step.operator, to, after.work.edits.get(number))
       }
   }
 
@@ -268,6 +272,7 @@ pub fn Store.apply(edit self, step: Step) {
         document,
         text,
         reads: (old @open)[step.transaction].work.standing_reads,
+        former_owners: [],
       }
   }
 
@@ -286,6 +291,7 @@ pub fn Store.apply(edit self, step: Step) {
     :commit_part(part) => @commit_part(name, part)
     :hand_over(to, committing) => {
       @commit_part(name, committing)
+      @open[name].work.pass_on(step.operator, to)
       @open[name].owner = to
     }
     :split(part, into, owner) => @split(name, part, into, owner)
@@ -352,8 +358,13 @@ fn Store.write(edit self, name: Str, document: Document, text: Text?) {
         after.work.standing_reads.has(other)
           == (before.work.standing_reads.has(other) and other != document)
       })
-      and after.work.edits.get(@last_number)
-        == Edit { author: before.owner, document, text, reads: before.work.standing_reads }
+      and after.work.edits.get(@last_number) == Edit {
+        author: before.owner,
+        document,
+        text,
+        reads: before.work.standing_reads,
+        former_owners: [],
+      }
       and every number: Number {
         number == @last_number
           or identical(after.work.edits.get(number), before.work.edits.get(number))
@@ -446,7 +457,8 @@ fn Store.split(edit self, name: Str, part: Set<Number>, into: Str, owner: Str) {
   claim if succeeds {
     @open.get(into) is some(moved) and @open.get(name) is some(rest) and every number: Number {
       if part.has(number) {
-        identical(moved.work.edits.get(number), before.get(number))
+        before.get(number) is some(change)
+          and is_passed_on(change, rest.owner, owner, moved.work.edits.get(number))
           and not rest.work.edits.has(number)
       } else {
         identical(rest.work.edits.get(number), before.get(number))
@@ -470,7 +482,8 @@ fn Store.split(edit self, name: Str, part: Set<Number>, into: Str, owner: Str) {
 
   if @open.has(into) { fail Refusal.already_open(into) }
   @check_part(name, part, :split)
-  moved = @open[name].work.remove(part)
+  var moved = @open[name].work.remove(part)
+  moved.pass_on(@open[name].owner, owner)
   spec rest = @open[name].work
   proof may_hold_fewer(old self, name, moved.locks)
   proof may_hold_fewer(old self, name, rest.locks)

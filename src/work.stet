@@ -1,6 +1,8 @@
 // The unfinished edits of one transaction, kept together with their locks.
 import bytes { Bytes }
-import ./edits { Document, Edit, Edits, Number, Operator, clash, in_order, is_self_contained }
+import ./edits {
+  Document, Edit, Edits, Number, Operator, clash, in_order, is_passed_on, is_self_contained,
+}
 import ./locks { Locks, covers, is_within }
 
 pub type Work {
@@ -127,18 +129,31 @@ pub fn Work.release_reads(edit self) {
 
 pub fn Work.add(edit self, number: Number, author: Operator, document: Document, text: Text?) {
   // The edit records every standing read, and ends only that of its own document.
-  claim @edits.get(number) == Edit { author, document, text, reads: old @standing_reads }
+  claim @edits.get(number)
+    == Edit { author, document, text, reads: old @standing_reads, former_owners: [] }
   claim every other: Document {
     @standing_reads.has(other) == ((old @standing_reads).has(other) and other != document)
   }
 
   @locks.writes.add(document)
-  @edits[number] = Edit { author, document, text, reads: @standing_reads }
+  @edits[number] = Edit { author, document, text, reads: @standing_reads, former_owners: [] }
   @standing_reads.swap_remove(document)
 }
 
 // Ends the standing reads, just after an edit has recorded them. So their locks are still needed.
 pub fn Work.use_up_reads(edit self) { @standing_reads = Set() }
+
+// Notes on each edit that it has changed hands, unless it's given to its own owner.
+pub fn Work.pass_on(edit self, giver: Operator, receiver: Operator) {
+  claim every number, change in old @edits {
+    is_passed_on(change, giver, receiver, @edits.get(number))
+  }
+
+  claim every number: Number { @edits.has(number) == (old @edits).has(number) }
+
+  if giver == receiver { return }
+  for _, edit change in @edits { change.former_owners.push(giver) }
+}
 
 // Returns the newest edit to a document.
 pub fn Work.latest(self, document: Str) -> read Edit? {
