@@ -1,0 +1,64 @@
+// Keeps the record's entries in a file that only grows, so that checkpoints needn't carry them and
+// most commands needn't read them.
+//
+// The caller saves how much of the file counts. Anything after that is from a run that was cut
+// short, and is written over.
+import bytes
+import crc
+import io
+import ./entries { Entry }
+
+const file_name = "record"
+
+// The part of the file that counts, from its start.
+pub data Extent { size: Size = 0, checksum: u32 = 0 }
+
+pub type Unreadable = damaged | failed(io.Error)
+
+pub Unreadable is Shown {
+  fn text(self) -> Text {
+    match self {
+      :damaged => "the file {file_name} is missing or damaged"
+      :failed(cause) => "{cause}"
+    }
+  }
+}
+
+// Adds the entries after `filed`, and returns the new extent once they're on disk.
+pub fn add(folder: Path, filed: Extent, entries: [Entry]) -> Extent {
+  if entries.is_empty() { return filed }
+
+  var encoded = List<u8>()
+  for entry in entries { bytes.encode_to(entry, edit encoded) }
+
+  file = io.open_to_write("{folder}/{file_name}")
+  file.write_at(filed.size, encoded)
+  file.sync()
+  Extent { size: filed.size + encoded.size, checksum: crc.crc32c(filed.checksum, encoded) }
+}
+
+// Fails if the file is missing or has lost its end. Only `read` notices other damage.
+pub fn check(folder: Path, filed: Extent) {
+  if filed.size == 0 { return }
+  stat = io.stat("{folder}/{file_name}") catch e { fail Unreadable.failed(e) }
+  if not (stat is some(found) and found.size >= filed.size) { fail Unreadable.damaged }
+}
+
+// Returns the entries in the order that they were added.
+pub fn read(folder: Path, filed: Extent) -> List<Entry> {
+  if filed.size == 0 { return [] }
+  check(folder, filed)
+  contents = io.open("{folder}/{file_name}").read_exact(0, filed.size) catch e {
+    fail Unreadable.failed(e)
+  }
+
+  encoded = contents else fail Unreadable.damaged
+  if crc.crc32c(0, encoded) != filed.checksum { fail Unreadable.damaged }
+
+  var entries = List<Entry>(), at = 0
+  while at < encoded.size {
+    entries.push(bytes.try_decode_at<Entry>(encoded, edit at) else fail Unreadable.damaged)
+  }
+
+  entries
+}

@@ -1,0 +1,36 @@
+import system { FakeDisk }
+
+with Fs, Disk, FileInfo, FileControl = FakeDisk.new()
+
+fn texts(documents: [Str]) -> List<Entry> {
+  documents.map(document => Entry.inherited(document, "signed"))
+}
+
+test "entries outlive a power cut, in order" (first: List<Entry>, second: List<Entry>) {
+  filed = add(".", add(".", Extent {}, first), second)
+  Disk.restart(0)
+  expect read(".", filed) == first + second
+}
+
+test "entries whose extent wasn't saved are ignored, and then written over" {
+  filed = add(".", Extent {}, texts(["permit"]))
+  _ = add(".", filed, texts(["isolation", "order"]))
+  expect read(".", filed) == texts(["permit"])
+  expect read(".", add(".", filed, texts(["log"]))) == texts(["permit", "log"])
+}
+
+test "a change to any byte is noticed" {
+  filed = add(".", add(".", Extent {}, texts(["permit"])), texts(["order"]))
+  var contents = io.read("record")
+  contents[each(0..contents.size)] ^= 1
+  io.save("record", contents)
+  expect read(".", filed) fails :damaged
+}
+
+test "a file that's missing or has lost its end isn't read as a shorter one" {
+  filed = add(".", Extent {}, texts(["permit", "order"]))
+  io.save("record", io.read("record")[..each(0..filed.size)])
+  if each(false, true) { io.remove("record") }
+  expect check(".", filed) fails :damaged
+  expect read(".", filed) fails :damaged
+}
