@@ -2,6 +2,8 @@
 import bytes
 import random
 import ./dependencies { Extra }
+import ./edits { Edit }
+import ./entries { Committed, Entry }
 import ./state { State }
 import ./steps { Action, Step }
 import ./store { Store }
@@ -24,6 +26,7 @@ data Model {
   documents: Map<Text, Text> = Map(),
   owners: Map<Text, Text> = Map(),
   edits: List<OpenEdit> = [],
+  committed: List<(OpenEdit, Step)> = [],
   standing: List<StandingRead> = [],
   edits_made: Int = 0,
   steps: List<Step> = [],                  // All that were accepted.
@@ -47,10 +50,10 @@ fn Model.numbers_of(self, name: Str) -> Set<Int> {
   Set.of(@edits.filter(change => change.holder == name).map(change => change.number))
 }
 
-fn Model.commit(edit self, name: Str, part: Set<Int>) -> Bool {
+fn Model.commit(edit self, step: Step, part: Set<Int>) -> Bool {
   chosen = @edits.filter(change => part.has(change.number))
   left = @edits.filter(change => not part.has(change.number))
-  if not @numbers_of(name).has_all(part) { return false }
+  if not @numbers_of(step.transaction).has_all(part) { return false }
   if chosen.any(change => left.any(other => change.depends_on(other))) { return false }
 
   for change in chosen {
@@ -59,6 +62,7 @@ fn Model.commit(edit self, name: Str, part: Set<Int>) -> Bool {
     for sighting in change.saw { expect @documents.get(sighting.document) == sighting.text }
     @documents.swap_remove(change.document)
     if change.text is some(text) { @documents[change.document] = text }
+    @committed.push((change, step))
   }
 
   @edits = left
@@ -126,12 +130,12 @@ fn Model.apply(edit self, step: Step) -> Bool {
       @edits.push(OpenEdit { number: @edits_made, holder: name, document, text, saw })
     }
     :commit => {
-      expect @commit(name, @numbers_of(name))
+      expect @commit(step, @numbers_of(name))
       @close(name)
     }
-    :commit_part(part) => return @commit(name, part)
+    :commit_part(part) => return @commit(step, part)
     :hand_over(to, committing) => {
-      if not @commit(name, committing) { return false }
+      if not @commit(step, committing) { return false }
       @owners[name] = to
     }
     :split(part, into, owner) => return @split(name, part, into, owner)
@@ -221,6 +225,22 @@ fn Model.numbered(self, number: Int) -> OpenEdit {
 
 fn OpenEdit.documents_read(self) -> Set<Text> { Set.of(@saw.map(sighting => sighting.document)) }
 
+fn Model.entries(self) -> List<Entry> {
+  @committed.map(((made, step)) => Entry.committed(Committed {
+    number: made.number,
+    change: Edit {
+      author: made.held_by[0],
+      document: made.document,
+      text: made.text,
+      reads: made.documents_read(),
+      former_owners: made.held_by[..made.held_by.size - 1].map(owner => some(copy owner)),
+    },
+    committer: made.held_by[made.held_by.size - 1],
+    transaction: made.holder,
+    at: step.at,
+  }))
+}
+
 fn Model.check_owners(self, name: Str, store: Store) {
   for number, change in store.open[name].work.edits {
     former = change.former_owners.map(owner => copy (owner else panic("each owner is known")))
@@ -298,6 +318,7 @@ test "the store agrees with the model" (seed: u64) {
       state = bytes.try_decode<State>(bytes.encode(state)) else panic("a checkpoint can't be read")
     }
 
+    expect state.ledger.unfiled == model.entries()
     store = state.store
     expect store.documents == model.documents and store.open.size == model.owners.size
     for name, transaction in store.open {

@@ -1,11 +1,13 @@
 // Keeps the state in a folder, as a write-ahead log of the steps that were accepted.
 //
 // Each step is a single record. So a handover's commit, its new owner and its locks reach the disk
-// together or not at all, and recovery has nothing to undo.
+// together or not at all, and recovery has nothing to undo. A commit's entries on the record come
+// from that same step, and are filed in the archive just before a checkpoint replaces it.
 import bytes { Bytes }
 import error
 import io
 import server/wal
+import ./archive
 import ./state { State }
 import ./step_count
 import ./steps { Step }
@@ -50,6 +52,7 @@ fn recover(folder: Path) -> Storage {
   var state = State()
   var log = wal.open_blocking(folder, log_name, record => replay(edit state, record))
   step_count.check(folder, state.history.steps_made())
+  archive.check(folder, state.ledger.filed)
   log.set_checkpoint_size(checkpoint_bytes)
   Storage { state, folder, log, lock }
 }
@@ -95,5 +98,12 @@ pub fn Storage.apply(edit self, step: Step) {
   @state.apply(step)
   @log.append(bytes.encode(Record.step(step)))
   step_count.note(@folder, @state.history.steps_made())
-  @log.checkpoint_if_due(put => put(bytes.encode(Record.checkpoint(@state))))
+  @log.checkpoint_if_due(put => {
+    // Entries that can't be filed stay in the state, so the checkpoint keeps them.
+    @state.file_entries(@folder) catch e {
+      Log.line("handover: the step was saved, but the record will have to be filed later: {e}")
+    }
+
+    put(bytes.encode(Record.checkpoint(@state)))
+  })
 }

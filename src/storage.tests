@@ -149,9 +149,13 @@ test "a saved step that's refused or can't be read isn't skipped, and isn't remo
   expect kept == records
 }
 
-// The log sets room aside by writing zeros, which don't count.
+// The log sets room aside by writing zeros, which don't count. Nor does the record, which has to
+// keep every text.
 fn bytes_in(folder: Path) -> Int {
-  io.list_names(folder).map(name => io.read("{folder}/{name}").count(byte => byte != 0)).sum()
+  io.list_names(folder)
+    .filter(name => name != "record")
+    .map(name => io.read("{folder}/{name}").count(byte => byte != 0))
+    .sum()
 }
 
 test "checkpoints keep the log short, and keep the open work" {
@@ -215,4 +219,58 @@ test "a crash during a checkpoint loses no edit that was saved" with Witness = N
   reopened = open("plant")
   expect Witness.numbers.all(number => reopened.state.store.open["pump"].work.edits.has(number))
   expect Set.of(Witness.numbers).size == Witness.numbers.size
+}
+
+fn Storage.numbers_on_record(self) -> List<Int> {
+  @state.ledger.read_entries(@folder).map(entry => match entry {
+    :committed(committed) => committed.number
+    :inherited(_, _) => panic("this store has always had a record")
+  })
+}
+
+fn Storage.commit_one(edit self) {
+  @act(:change("log", "x".repeat(3000)))
+  @act(:commit_part(Set.of(@state.store.open["pump"].work.edits.keys())))
+}
+
+fn commit_with_checkpoints() {
+  var storage = open("plant")
+  storage.log.set_checkpoint_size(1)
+  for _ in 0..4 {
+    storage.commit_one()
+    Witness.saved(storage.state.store.last_number)
+  }
+}
+
+test "whatever fails, each committed edit is on record once, and no open one is"
+    with Witness = Notebook {} {
+  var storage = create("plant")
+  storage.act(:begin)
+  _ = take storage
+
+  simulate(() => sim.with_crashes(() => {
+    commit_with_checkpoints() catch _ {}  // The disk may fail, and then the run ends.
+  }))
+
+  Disk.restart(Sim.below(9))
+  reopened = open("plant")
+  store = reopened.state.store
+  made = List.filled_by(store.last_number, at => at + 1)
+  committed = made.filter(number => not store.open["pump"].work.edits.has(number))
+  expect reopened.numbers_on_record() == committed
+  expect Witness.numbers.all(number => committed.has(number))
+}
+
+test "entries that can't be filed stay on record, and are filed later" {
+  var storage = create("plant")
+  storage.act(:begin)
+  _ = take storage
+
+  for round, is_denied in [true, false] {
+    Disk.denied = if is_denied { ["plant/record"] } else { [] }
+    with Witness = Notebook {} { commit_with_checkpoints() }
+    reopened = open("plant")
+    expect (reopened.state.ledger.filed.size == 0) == is_denied
+    expect reopened.numbers_on_record() == List.filled_by(4 * (round + 1), at => at + 1)
+  }
 }

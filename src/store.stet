@@ -163,7 +163,8 @@ spec fn Store.allows(self, step: Step) -> Bool {
   }
 }
 
-pub fn Store.apply(edit self, step: Step) {
+// Returns the edits that the step commits.
+pub fn Store.apply(edit self, step: Step) -> Edits {
   // Every step that the rules allow is accepted, and no other.
   claim succeeds == (old self).allows(step)
 
@@ -287,12 +288,13 @@ pub fn Store.apply(edit self, step: Step) {
       @write(name, document, text)
       @open[name].work.use_up_reads()
     }
-    :commit => @commit(name)
-    :commit_part(part) => @commit_part(name, part)
+    :commit => return @commit(name)
+    :commit_part(part) => return @commit_part(name, part)
     :hand_over(to, committing) => {
-      @commit_part(name, committing)
+      committed = @commit_part(name, committing)
       @open[name].work.pass_on(step.operator, to)
       @open[name].owner = to
+      return committed
     }
     :split(part, into, owner) => @split(name, part, into, owner)
     :join(other) => {
@@ -301,6 +303,8 @@ pub fn Store.apply(edit self, step: Step) {
     }
     :abort => @open.swap_remove(name)
   }
+
+  Edits()
 }
 
 fn Store.check_owner(self, name: Str, operator: Str) {
@@ -382,9 +386,10 @@ fn Store.write(edit self, name: Str, document: Document, text: Text?) {
   transaction.work.add(@last_number, transaction.owner, document, text)
 }
 
-fn Store.commit(edit self, name: Str) {
-  publish(edit @documents, @open[name].work.edits)
-  @open.swap_remove(name)
+fn Store.commit(edit self, name: Str) -> Edits {
+  closed = @open.swap_remove(name) else panic("its owner was checked")
+  publish(edit @documents, closed.work.edits)
+  closed.work.into_edits()
 }
 
 // Refuses if the part and the rest can't go their own ways.
@@ -407,7 +412,7 @@ pub fn Store.check_part(self, name: Str, part: Set<Number>, purpose: Purpose) {
   }
 }
 
-fn Store.commit_part(edit self, name: Str, part: Set<Number>) {
+fn Store.commit_part(edit self, name: Str, part: Set<Number>) -> Edits {
   spec before = (old @open)[name].work.edits
   claim succeeds == (old @open)[name].work.may_commit(part)
   claim if fails { identical(self, old self) }
@@ -448,6 +453,7 @@ fn Store.commit_part(edit self, name: Str, part: Set<Number>) {
   finished = @open[name].work.remove(part)
   proof may_hold_fewer(old self, name, @open[name].work.locks)
   publish(edit @documents, finished.edits)
+  finished.into_edits()
 }
 
 fn Store.split(edit self, name: Str, part: Set<Number>, into: Str, owner: Str) {

@@ -1,7 +1,7 @@
 import ./steps { Action }
 
 fn Store.act(edit self, operator: Str, transaction: Str, action: Action) {
-  @apply(Step { operator, transaction, action, at: Moment.epoch() })
+  _ = @apply(Step { operator, transaction, action, at: Moment.epoch() })
 }
 
 // Ann's "pump" has an isolation (1), a permit that read it (2) and an order (3). Bob's "fan" is

@@ -68,6 +68,8 @@ fn Work.of(take edits: Edits) -> Work {
   Work { edits, standing_reads: Set(), locks }
 }
 
+pub fn Work.into_edits(take self) -> Edits { @edits }
+
 fn Work.drop_spare_locks(edit self) {
   claim @has_no_spare_lock() and is_within(@locks, old @locks)
 
