@@ -19,11 +19,12 @@ pub type Command =
   | abort(transaction: Word)  // drop every open edit, and close the transaction
   | get(document: Word)  // print a committed document
   | list  // print all the committed documents
+  | history(document: Word, History)  // print a document's committed edits
   | sheet  // print the handover sheet
   | run  // run a script from standard input, with lines like `ann: begin pump`
 
 pub fn Command.needs_operator(self) -> Bool {
-  self is not :init | :check(_, _, _) | :get(_) | :list | :sheet | :run
+  self is not :init | :check(_, _, _) | :get(_) | :list | :history(_, _) | :sheet | :run
 }
 
 pub data Check {
@@ -44,6 +45,10 @@ pub data Split {
   into: Word,         // the new transaction's name
   to: Word?,          // its owner, if that's someone else
   with_extras: Bool,  // add the edits that must go with these
+}
+
+pub data History {
+  times: Bool,  // add the time of each commit
 }
 
 pub Command is cli.Cli

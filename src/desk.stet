@@ -2,6 +2,7 @@
 import ./commands { Choice, Command }
 import ./dependencies
 import ./edits { Document, Edits, Number, Operator }
+import ./reports
 import ./sheet
 import ./steps { Action, Refusal, Step }
 import ./storage { Storage }
@@ -12,12 +13,14 @@ import ./work { Work }
 pub type Problem =
   | no_operator
   | no_document(document: Document)
+  | no_history(document: Document)
   | not_edited(transaction: Text, document: Document)
 
 pub fn Problem.message(self) -> Text {
   match self {
     :no_operator => "this command needs an operator, as in --as ann"
     :no_document(document) => "no document called {document} has been committed"
+    :no_history(document) => "{document} has no edit on record"
     :not_edited(name, document) => "{name} has no edit to {document}"
   }
 }
@@ -39,7 +42,7 @@ pub fn execute(edit storage: Storage, operator: Operator?, command: Command) -> 
   }
 
   // Looking changes nothing.
-  claim if command is :init | :check(_, _, _) | :get(_) | :list | :sheet {
+  claim if command is :init | :check(_, _, _) | :get(_) | :list | :history(_, _) | :sheet {
     Storage.apply never called
   }
 
@@ -97,6 +100,11 @@ pub fn execute(edit storage: Storage, operator: Operator?, command: Command) -> 
     :list => storage.state.store.documents
       .map((document, text) => "{document} {wording.quoted(text)}")
       .sorted()
+    :history(document, options) => {
+      lines = storage.consult(paperwork => reports.history(paperwork, document, options.times))
+      if lines.is_empty() { fail Problem.no_history(document) }
+      lines
+    }
     :sheet => sheet.lines(storage.state)
     :run => panic("main runs a script a line at a time")
   }

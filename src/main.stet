@@ -3,6 +3,7 @@ import cli
 import error
 import io
 import server/wal
+import ./archive
 import ./commands { Command, Word }
 import ./desk
 import ./script
@@ -58,6 +59,10 @@ fn execute(edit opened: Storage, operator: Word?, command: Command) -> List<Text
       desk.Problem(problem) => Failure {
         outcome: :refused,
         message: "refused: {problem.message()}",
+      }
+      archive.Unreadable(cause) => Failure {
+        outcome: :broken,
+        message: "can't read the record: {cause}",
       }
       error.Error(cause) => {
         verdict = if cause.had_no_effect() {

@@ -1,5 +1,4 @@
 // The handover sheet: every open transaction, with its owner, edits, locks and history.
-import time
 import unicode
 import ./dependencies
 import ./edits { Document, in_order }
@@ -42,7 +41,7 @@ fn edit_lines(work: Work) -> List<Text> {
   var body = List<Text>()
   for number in in_order(work.edits) {
     change = work.edits[number]
-    body.push("@{number} by {change.author}: {wording.change(change)}")
+    body.push(wording.heading(number, change))
     if not change.reads.is_empty() { body.push("  read {listed(change.reads)}") }
     if links_from.get(number) is some(links) {
       body.push("  depends on {wording.numbers(Set.of(links.map(link => link.earlier)).keys())}")
@@ -77,10 +76,5 @@ fn event_line(event: Event) -> Text {
       panic("a history leaves these out")
   }
 
-  "{timestamp(step.at)}  {step.operator} {deed}"
-}
-
-fn timestamp(at: Moment) -> Text {
-  clock = time.time_of_day(at)
-  "{time.date(at)} {clock.hour.zero_pad(2)}:{clock.minute.zero_pad(2)} UTC"
+  "{wording.timestamp(step.at)}  {step.operator} {deed}"
 }

@@ -8,6 +8,7 @@ import error
 import io
 import server/wal
 import ./archive
+import ./paperwork { Paperwork }
 import ./state { State }
 import ./step_count
 import ./steps { Step }
@@ -27,6 +28,7 @@ Record is Bytes { is_saved = true }
 // which would turn another run away.
 pub unique type Storage {
   pub readonly state: State,
+  loaded: Paperwork?,  // The record, once a command has asked for it.
   folder: Path,
   log: wal.BlockingLog,
   lock: io.Lock,
@@ -54,7 +56,7 @@ fn recover(folder: Path) -> Storage {
   step_count.check(folder, state.history.steps_made())
   archive.check(folder, state.ledger.filed)
   log.set_checkpoint_size(checkpoint_bytes)
-  Storage { state, folder, log, lock }
+  Storage { state, loaded: none, folder, log, lock }
 }
 
 // Returning false keeps the store from opening.
@@ -80,6 +82,12 @@ fn replay(edit state: State, encoded: [u8]) -> Bool {
   true
 }
 
+// Looks at the whole record. A run only reads the archive once, however often its script looks.
+pub fn Storage.consult<R: Owned>(edit self, look: fn(Paperwork) -> R) -> R {
+  if @loaded is none { @loaded = Paperwork.of(@state.ledger.read_entries(@folder)) }
+  look(@loaded else panic("it has just been loaded"))
+}
+
 // Returns once the step is on disk. After any failure but a Refusal the state is ahead of the disk,
 // so the run has to end.
 pub fn Storage.apply(edit self, step: Step) {
@@ -95,7 +103,12 @@ pub fn Storage.apply(edit self, step: Step) {
   // A count that got ahead of the log would keep a sound store from opening.
   claim before step_count.note(_, _) { wal.BlockingLog.append returned _ }
 
+  earlier_entries = @state.ledger.unfiled.size
   @state.apply(step)
+  if edit @loaded is some(paperwork) {
+    for entry in @state.ledger.unfiled[earlier_entries..] { paperwork.add(entry) }
+  }
+
   @log.append(bytes.encode(Record.step(step)))
   step_count.note(@folder, @state.history.steps_made())
   @log.checkpoint_if_due(put => {

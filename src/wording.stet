@@ -1,5 +1,6 @@
 // The phrases that replies and the handover sheet share.
 import json
+import time
 import ./dependencies { Link }
 import ./edits { Edit, Number }
 import ./steps { Refusal }
@@ -29,6 +30,13 @@ pub fn change(made: Edit) -> Text {
   } else {
     "delete {made.document}"
   }
+}
+
+pub fn heading(number: Number, made: Edit) -> Text { "@{number} by {made.author}: {change(made)}" }
+
+pub fn timestamp(at: Moment) -> Text {
+  clock = time.time_of_day(at)
+  "{time.date(at)} {clock.hour.zero_pad(2)}:{clock.minute.zero_pad(2)} UTC"
 }
 
 pub fn dependency(link: Link) -> Text {

@@ -1,0 +1,42 @@
+// The whole record in memory, arranged by document.
+import ./edits { Document, Number }
+import ./entries { Committed, Entry }
+
+pub type Paperwork {
+  pub readonly inherited: Map<Document, Text>,
+  // An edit can't commit ahead of an earlier one to its document, so each list's numbers rise.
+  edits: Map<Document, List<Committed>>,
+}
+
+pub fn Paperwork.of(take entries: List<Entry>) -> Paperwork {
+  var paperwork = Paperwork { inherited: Map(), edits: Map() }
+  for entry in take entries { paperwork.add(entry) }
+  paperwork
+}
+
+pub fn Paperwork.add(edit self, take entry: Entry) {
+  match take entry {
+    :inherited(document, text) => @inherited[document] = text
+    :committed(committed) => {
+      edit edits = @edits.get_or_insert(committed.change.document, [])
+      edits.push(committed)
+    }
+  }
+}
+
+// Returns a document's committed edits, oldest first.
+pub fn Paperwork.edits_to(self, document: Str) -> [Committed] {
+  from self
+
+  if @edits.get(document) is some(edits) { edits } else { [] }
+}
+
+// Returns the edit whose result a committed edit saw, in a document that it read.
+//
+// That's the newest one before it. While a read stands, its lock keeps others from editing the
+// document, and the transaction's own edit ends it. The one that was seen can't commit later than
+// its reader, so the answer never changes.
+pub fn Paperwork.seen_by(self, reader: Number, document: Str) -> Number? {
+  edits = @edits_to(document)
+  edits[..edits.partition_point(each => each.number < reader)].last()?.number
+}

@@ -1,0 +1,36 @@
+// Words what's on record.
+import ./entries { Committed }
+import ./paperwork { Paperwork }
+import ./wording
+
+// It's empty if the document has nothing on record.
+pub fn history(paperwork: Paperwork, document: Str, with_times: Bool) -> List<Text> {
+  var lines = List<Text>()
+  if paperwork.inherited.get(document) is some(text) {
+    lines.push("before the record: {wording.quoted(text)}")
+  }
+
+  for committed in paperwork.edits_to(document) {
+    lines.append(entry_lines(paperwork, committed, with_times))
+  }
+
+  lines
+}
+
+fn entry_lines(paperwork: Paperwork, committed: Committed, with_time: Bool) -> List<Text> {
+  change = committed.change
+  var lines: List<Text> = [wording.heading(committed.number, change)]
+  for document in change.reads.keys().sorted() {
+    lines.push(match paperwork.seen_by(committed.number, document) {
+      some(seen) => "  read {document} as @{seen} left it"
+      none => "  read {document}, with no edit on record"
+    })
+  }
+
+  former = change.former_owners.map(owner => "{owner else "..."}, ").join("")
+  lines.push("  held by {former}{committed.committer}")
+
+  time = if with_time { " at {wording.timestamp(committed.at)}" } else { "" }
+  lines.push("  committed by {committed.committer} from {committed.transaction}{time}")
+  lines
+}
