@@ -17,14 +17,14 @@ pub type Command =
   | split(transaction: Word, edits: Choices, Split)  // move some edits to a new transaction
   | join(transaction: Word, other: Word)  // move all of the other's work into the transaction
   | abort(transaction: Word)  // drop every open edit, and close the transaction
-  | get(document: Word)  // print a committed document
+  | get(document: Word, Get)  // print a committed document
   | list  // print all the committed documents
   | history(document: Word, History)  // print a document's committed edits
   | sheet  // print the handover sheet
   | run  // run a script from standard input, with lines like `ann: begin pump`
 
 pub fn Command.needs_operator(self) -> Bool {
-  self is not :init | :check(_, _, _) | :get(_) | :list | :history(_, _) | :sheet | :run
+  self is not :init | :check(_, _, _) | :get(_, _) | :list | :history(_, _) | :sheet | :run
 }
 
 pub data Check {
@@ -47,13 +47,35 @@ pub data Split {
   with_extras: Bool,  // add the edits that must go with these
 }
 
+pub data Get {
+  at: EditNumber?,  // print the text that this committed edit gave it, as in --at @3
+}
+
 pub data History {
   times: Bool,  // add the time of each commit
 }
 
 pub Command is cli.Cli
+pub Get is cli.Cli { at as "--at EDIT" }
 pub HandOver is cli.Cli { to as "--to OPERATOR", commit as "--commit EDIT" }
 pub Split is cli.Cli { into as "--into NAME", to as "--to OPERATOR" }
+
+pub data EditNumber { number: Number }
+
+pub EditNumber is Shown {
+  fn text(self) -> Text { "@{@number}" }
+}
+
+pub EditNumber is FromText {
+  misfit = "has to be an edit, such as @3"
+
+  fn read(text: Str) -> EditNumber? { EditNumber { number: try parse_number(text) } }
+}
+
+fn parse_number(text: Str) -> Number? {
+  digits = try text.strip_prefix("@")
+  Int.of(try digits.parse_digits(10))
+}
 
 // "@3" chooses one edit, and a document's name all of the transaction's edits to it.
 pub type Choice = number(Number) | document(Document)
@@ -73,8 +95,7 @@ pub Choice is FromText {
 
   fn read(text: Str) -> Choice? {
     if is_word(text) { return :document(text) }
-    digits = try text.strip_prefix("@")
-    :number(try Int.of(try digits.parse_digits(10)))
+    :number(try parse_number(text))
   }
 }
 

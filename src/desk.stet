@@ -14,6 +14,7 @@ pub type Problem =
   | no_operator
   | no_document(document: Document)
   | no_history(document: Document)
+  | no_text(document: Document, number: Number)
   | not_edited(transaction: Text, document: Document)
 
 pub fn Problem.message(self) -> Text {
@@ -21,6 +22,7 @@ pub fn Problem.message(self) -> Text {
     :no_operator => "this command needs an operator, as in --as ann"
     :no_document(document) => "no document called {document} has been committed"
     :no_history(document) => "{document} has no edit on record"
+    :no_text(document, number) => "{document} has no committed text @{number}"
     :not_edited(name, document) => "{name} has no edit to {document}"
   }
 }
@@ -42,7 +44,7 @@ pub fn execute(edit storage: Storage, operator: Operator?, command: Command) -> 
   }
 
   // Looking changes nothing.
-  claim if command is :init | :check(_, _, _) | :get(_) | :list | :history(_, _) | :sheet {
+  claim if command is :init | :check(_, _, _) | :get(_, _) | :list | :history(_, _) | :sheet {
     Storage.apply never called
   }
 
@@ -94,7 +96,11 @@ pub fn execute(edit storage: Storage, operator: Operator?, command: Command) -> 
       [holding(storage.state.store, name)]
     }
     :abort(name) => ["{name}: dropped {close(edit storage, operator, name, :abort)} and closed"]
-    :get(document) => [
+    :get(document, options) if options.at is some(at) => [
+      storage.consult(paperwork => paperwork.text_at(document, at.number))
+        else fail Problem.no_text(document, at.number),
+    ]
+    :get(document, _) => [
       storage.state.store.documents.get(document) else fail Problem.no_document(document),
     ]
     :list => storage.state.store.documents

@@ -40,3 +40,9 @@ pub fn Paperwork.seen_by(self, reader: Number, document: Str) -> Number? {
   edits = @edits_to(document)
   edits[..edits.partition_point(each => each.number < reader)].last()?.number
 }
+
+// It's none for a deletion, and for any number that isn't a committed edit to the document.
+pub fn Paperwork.text_at(self, document: Str, number: Number) -> Text? {
+  committed = try @edits_to(document).first_where(each => each.number == number)
+  committed.change.text
+}

@@ -81,3 +81,38 @@ test "a damaged record stops a script, even if the line has `try`" with scenario
     }
   })
 }
+
+test "an earlier text is printed exactly as it was given" with scenarios {
+  text = each("", " padded ", "two\r\nlines\n", "\"Zoe\u{308}\" \\ #7")
+  with_empty_store(() => {
+    _ = replies_to("ann: begin pump")
+    expect run_command("plant --as ann set pump order '{text}'").exit_code == 0
+    _ = replies_to("ann: delete pump order\nann: commit pump\n{each("", filler)}")
+    expect run_command("plant get order --at @1") == CommandResult { stdout: "{text}\n" }
+  })
+}
+
+test "only a committed edit that set the document has a text" with scenarios {
+  with_empty_store(() => {
+    _ = replies_to("""
+      ann: begin pump
+      ann: set pump order aborted
+      ann: abort pump
+      ann: begin pump
+      ann: delete pump order
+      ann: set pump permit "another document"
+      ann: set pump order signed
+      ann: commit-part pump order permit
+      ann: set pump order "still open"
+      """)
+    expect replies_to("get order --at @3 --at @4") == "signed"
+    for number in [0, 1, 2, 3, 5, 6, Int.max_value()] {
+      expect run_command("plant get order --at @{number}")
+        == refused("order has no committed text @{number}")
+    }
+
+    for mistyped in ["", "4", "@", "@-1", "order", "@9223372036854775808"] {
+      expect run_command("plant get order --at {mistyped}").exit_code == 2
+    }
+  })
+}
