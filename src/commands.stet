@@ -20,11 +20,12 @@ pub type Command =
   | get(document: Word, Get)  // print a committed document
   | list  // print all the committed documents
   | history(document: Word, History)  // print a document's committed edits
+  | stale  // list the documents that rest on one that has since changed
   | sheet  // print the handover sheet
   | run  // run a script from standard input, with lines like `ann: begin pump`
 
 pub fn Command.needs_operator(self) -> Bool {
-  self is not :init | :check(_, _, _) | :get(_, _) | :list | :history(_, _) | :sheet | :run
+  self is not :init | :check(_, _, _) | :get(_, _) | :list | :history(_, _) | :stale | :sheet | :run
 }
 
 pub data Check {

@@ -44,7 +44,13 @@ pub fn execute(edit storage: Storage, operator: Operator?, command: Command) -> 
   }
 
   // Looking changes nothing.
-  claim if command is :init | :check(_, _, _) | :get(_, _) | :list | :history(_, _) | :sheet {
+  claim if command is :init
+      | :check(_, _, _)
+      | :get(_, _)
+      | :list
+      | :history(_, _)
+      | :stale
+      | :sheet {
     Storage.apply never called
   }
 
@@ -111,6 +117,7 @@ pub fn execute(edit storage: Storage, operator: Operator?, command: Command) -> 
       if lines.is_empty() { fail Problem.no_history(document) }
       lines
     }
+    :stale => storage.consult(reports.stale)
     :sheet => sheet.lines(storage.state)
     :run => panic("main runs a script a line at a time")
   }

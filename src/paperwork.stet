@@ -46,3 +46,24 @@ pub fn Paperwork.text_at(self, document: Str, number: Number) -> Text? {
   committed = try @edits_to(document).first_where(each => each.number == number)
   committed.change.text
 }
+
+// A document's newest edit, `reader`, read `source`, whose newest edit has replaced what it saw.
+pub data Stale { document: Document, reader: Number, source: Document, changed_by: Number }
+
+// Returns them in order of document, and then of source.
+pub fn Paperwork.stale(self) -> List<Stale> {
+  var found = List<Stale>()
+  for document in @edits.keys().sorted() {
+    newest = @edits_to(document).last() else continue
+    if newest.change.text is none { continue }
+
+    // An edit may have read its own document, but that has none newer.
+    for source in newest.change.reads.keys().sorted() {
+      if @edits_to(source).last() is some(latest) and latest.number > newest.number {
+        found.push(Stale { document, reader: newest.number, source, changed_by: latest.number })
+      }
+    }
+  }
+
+  found
+}

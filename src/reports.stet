@@ -34,3 +34,11 @@ fn entry_lines(paperwork: Paperwork, committed: Committed, with_time: Bool) -> L
   lines.push("  committed by {committed.committer} from {committed.transaction}{time}")
   lines
 }
+
+pub fn stale(paperwork: Paperwork) -> List<Text> {
+  found = paperwork.stale()
+  if found.is_empty() { return ["nothing is stale"] }
+  found.map(
+    each => "{each.document}: @{each.reader} read {each.source}, since changed by @{each.changed_by}"
+  )
+}

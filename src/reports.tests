@@ -116,3 +116,204 @@ test "only a committed edit that set the document has a text" with scenarios {
     }
   })
 }
+
+test "the record follows a day's paperwork" with scenarios {
+  with_empty_store(() => {
+    // A handover commits two edits, and a later commit overwrites one of its own.
+    var replies = replies_to("""
+      ann: begin pump
+      ann: set pump isolation "breaker open"
+      ann: read pump isolation drawing
+      ann: set pump permit "work may start"
+      ann: release pump
+      ann: set pump order "seal out"
+      try history permit
+      try get permit --at @2
+      ann: hand-over pump --to bob --commit permit --with-extras
+      bob: read pump order
+      bob: set pump order "seal fitted"
+      bob: commit pump
+      history permit
+      history order
+      get order --at @3
+      stale
+      """)
+    expect replies == """
+      pump: begun
+      pump: @1 set isolation "breaker open"
+      pump: isolation is "breaker open"
+      pump: drawing doesn't exist
+      pump: @2 set permit "work may start"
+      pump: released its standing reads
+      pump: @3 set order "seal out"
+      refused: permit has no edit on record
+      refused: permit has no committed text @2
+      pump: committed @1 @2
+      pump: bob holds @3
+      pump: order is "seal out"
+      pump: @4 set order "seal fitted"
+      pump: committed @3 @4 and closed
+      @2 by ann: set permit "work may start"
+        read drawing, with no edit on record
+        read isolation as @1 left it
+        held by ann
+        committed by ann from pump
+      @3 by ann: set order "seal out"
+        held by ann, bob
+        committed by bob from pump
+      @4 by bob: set order "seal fitted"
+        read order as @3 left it
+        held by bob
+        committed by bob from pump
+      seal out
+      nothing is stale
+      """
+
+    // Edits change hands by handovers and splits, and are joined.
+    replies = replies_to("""
+      ann: begin fan
+      ann: set fan fan/1 "guard off"
+      ann: set fan fan/2 "belt ordered"
+      ann: split fan fan/2 --into spares --to cy
+      ann: hand-over fan --to ann
+      ann: hand-over fan --to bob
+      cy: set spares fan/3 "belt in stock"
+      cy: hand-over spares --to bob
+      bob: join fan spares
+      bob: hand-over fan --to ann
+      ann: split fan fan/1 --into guard
+      """)
+    expect replies == """
+      fan: begun
+      fan: @5 set fan/1 "guard off"
+      fan: @6 set fan/2 "belt ordered"
+      spares: cy holds @6
+      fan: ann holds @5
+      fan: committed no edits
+      fan: ann holds @5
+      fan: committed no edits
+      fan: bob holds @5
+      spares: @7 set fan/3 "belt in stock"
+      spares: committed no edits
+      spares: bob holds @6 @7
+      fan: bob holds @5 @6 @7
+      fan: committed no edits
+      fan: ann holds @5 @6 @7
+      guard: ann holds @5
+      fan: ann holds @6 @7
+      """
+
+    replies = replies_to("""
+      ann: commit fan
+      ann: commit guard
+      history fan/1
+      history fan/2
+      history fan/3
+      """)
+    expect replies == """
+      fan: committed @6 @7 and closed
+      guard: committed @5 and closed
+      @5 by ann: set fan/1 "guard off"
+        held by ann, bob, ann
+        committed by ann from guard
+      @6 by ann: set fan/2 "belt ordered"
+        held by ann, cy, bob, ann
+        committed by ann from fan
+      @7 by cy: set fan/3 "belt in stock"
+        held by cy, bob, ann
+        committed by ann from fan
+      """
+
+    // A permit goes stale, though not by an open or an aborted edit.
+    replies = replies_to("""
+      cy: begin restore
+      cy: set restore isolation "wrong breaker"
+      cy: abort restore
+      cy: begin restore
+      cy: read restore isolation
+      cy: set restore isolation "breaker closed"
+      cy: set restore drawing "revision A"
+      stale
+      cy: commit-part restore @9
+      stale
+      cy: set restore isolation "breaker open"
+      cy: commit restore
+      stale
+      history isolation
+      """)
+    expect replies == """
+      restore: begun
+      restore: @8 set isolation "wrong breaker"
+      restore: dropped @8 and closed
+      restore: begun
+      restore: isolation is "breaker open"
+      restore: @9 set isolation "breaker closed"
+      restore: @10 set drawing "revision A"
+      nothing is stale
+      restore: committed @9
+      restore: cy holds @10
+      permit: @2 read isolation, since changed by @9
+      restore: @11 set isolation "breaker open"
+      restore: committed @10 @11 and closed
+      permit: @2 read drawing, since changed by @10
+      permit: @2 read isolation, since changed by @11
+      @1 by ann: set isolation "breaker open"
+        held by ann
+        committed by ann from pump
+      @9 by cy: set isolation "breaker closed"
+        read isolation as @1 left it
+        held by cy
+        committed by cy from restore
+      @11 by cy: set isolation "breaker open"
+        held by cy
+        committed by cy from restore
+      """
+
+    // It's deleted, and then written again.
+    replies = replies_to("""
+      bob: begin cancel
+      bob: delete cancel permit
+      bob: commit-part cancel permit
+      stale
+      bob: read cancel permit isolation
+      bob: set cancel permit "work may resume"
+      bob: commit cancel
+      stale
+      history permit
+      try get permit --at @12
+      try get permit --at @1
+      """)
+    expect replies == """
+      cancel: begun
+      cancel: @12 delete permit
+      cancel: committed @12
+      cancel: bob holds no edits
+      nothing is stale
+      cancel: permit doesn't exist
+      cancel: isolation is "breaker open"
+      cancel: @13 set permit "work may resume"
+      cancel: committed @13 and closed
+      nothing is stale
+      @2 by ann: set permit "work may start"
+        read drawing, with no edit on record
+        read isolation as @1 left it
+        held by ann
+        committed by ann from pump
+      @12 by bob: delete permit
+        held by bob
+        committed by bob from cancel
+      @13 by bob: set permit "work may resume"
+        read isolation as @11 left it
+        read permit as @12 left it
+        held by bob
+        committed by bob from cancel
+      refused: permit has no committed text @12
+      refused: permit has no committed text @1
+      """
+
+    expect run_command("plant get isolation --at @9")
+      == CommandResult { stdout: "breaker closed\n" }
+    expect run_command("plant get isolation --at @8")
+      == refused("isolation has no committed text @8")
+  })
+}
