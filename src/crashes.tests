@@ -67,6 +67,29 @@ test "whatever fails, a handover that makes a checkpoint happens whole or not at
   )
 }
 
+test "whatever fails, a commit that's being filed goes on record whole or not at all"
+    with scenarios {
+  set_time_limit(120s)
+
+  // The new owner's name brings on a checkpoint, as does the long text, which starts the archive.
+  line = "ann: hand-over pump --to {"b".repeat(70_000)} --commit @2 --commit @5"
+  earlier = """
+    ann: commit-part pump @1
+    ann: set pump isolation closed
+    bob: set valve padding {"x".repeat(each(1, 66_000))}
+    bob: abort valve
+    """
+  with_day_shift(() => {
+    expect run_command("plant run", input: earlier).exit_code == 0
+    check_all_or_nothing(
+      "plant run",
+      input: line,
+      reads: views + ["plant history isolation", "plant stale"],
+      ignored_files: unsynced,
+    )
+  })
+}
+
 test "a script keeps its turn until it ends" with scenarios {
   relay = "ann: hand-over pump --to bob\nbob: abort pump"
   with_day_shift(

@@ -4,12 +4,13 @@ import random
 import ./dependencies { Extra }
 import ./edits { Edit }
 import ./entries { Committed, Entry }
+import ./paperwork { Paperwork, Stale }
 import ./state { State }
 import ./steps { Action, Step }
 import ./store { Store }
 
-// What a read returned.
-data Sighting { document: Text, text: Text? }
+// What a read returned, and which edit had left it so.
+data Sighting { document: Text, text: Text?, number: Int? }
 
 data OpenEdit {
   number: Int,
@@ -44,6 +45,16 @@ fn OpenEdit.depends_on(self, other: OpenEdit) -> Bool {
 fn Model.text_seen_by(self, name: Str, document: Str) -> Text? {
   own = @edits.last_where(change => change.holder == name and change.document == document)
   if own is some(change) { change.text } else { @documents.get(document) }
+}
+
+fn Model.last_committed(self, document: Str) -> OpenEdit? {
+  (made, _) = try @committed.last_where(((each, _)) => each.document == document)
+  made
+}
+
+fn Model.edit_seen_by(self, name: Str, document: Str) -> Int? {
+  own = @edits.last_where(change => change.holder == name and change.document == document)
+  own?.number else @last_committed(document)?.number
 }
 
 fn Model.numbers_of(self, name: Str) -> Set<Int> {
@@ -108,7 +119,11 @@ fn Model.apply(edit self, step: Step) -> Bool {
       for document in documents {
         @standing.push(StandingRead {
           holder: name,
-          sighting: Sighting { document, text: @text_seen_by(name, document) },
+          sighting: Sighting {
+            document,
+            text: @text_seen_by(name, document),
+            number: @edit_seen_by(name, document),
+          },
         })
       }
     }
@@ -210,8 +225,11 @@ fn Model.check_suggestion(self, step: Step, extras: [Extra]) {
     expect whole.has(link.earlier) and whole.has(link.later)
     (earlier, later) = (@numbered(link.earlier), @numbered(link.later))
     expect match link.cause {
-      :read_its_text => earlier.document == link.document
-        and later.saw.has(Sighting { document: link.document, text: earlier.text })
+      :read_its_text => earlier.document == link.document and later.saw.has(Sighting {
+        document: link.document,
+        text: earlier.text,
+        number: earlier.number,
+      })
       :overwrote_it => earlier.document == link.document and later.document == link.document
       :replaced_what_it_read =>
         earlier.documents_read().has(link.document) and later.document == link.document
@@ -239,6 +257,39 @@ fn Model.entries(self) -> List<Entry> {
     transaction: made.holder,
     at: step.at,
   }))
+}
+
+// The record works out what was seen from the edits' numbers, where the model noted it at each
+// read.
+fn Model.check_paperwork(self, paperwork: Paperwork) {
+  for (made, _) in @committed {
+    expect paperwork.text_at(made.document, made.number) == made.text
+    for sighting in made.saw {
+      expect paperwork.seen_by(made.number, sighting.document) == sighting.number
+    }
+  }
+
+  var stale = List<Stale>()
+  for document in papers.sorted() {
+    edits = paperwork.edits_to(document)
+    expect edits.map(each => each.number)
+      == @committed
+        .filter_map(((made, _)) => if made.document == document { made.number } else { none })
+        .sorted()
+    expect edits.last()?.change.text == @documents.get(document)
+
+    if not @documents.has(document) { continue }
+    newest = @last_committed(document) else panic("a document comes from an edit")
+    for source in papers.sorted() {
+      latest = @last_committed(source) else continue
+      if source != document
+          and newest.saw.any(seen => seen.document == source and seen.number != latest.number) {
+        stale.push(Stale { document, reader: newest.number, source, changed_by: latest.number })
+      }
+    }
+  }
+
+  expect paperwork.stale() == stale
 }
 
 fn Model.check_owners(self, name: Str, store: Store) {
@@ -319,6 +370,8 @@ test "the store agrees with the model" (seed: u64) {
     }
 
     expect state.ledger.unfiled == model.entries()
+    if was_accepted { model.check_paperwork(Paperwork.of(state.ledger.unfiled)) }
+
     store = state.store
     expect store.documents == model.documents and store.open.size == model.owners.size
     for name, transaction in store.open {
