@@ -29,6 +29,12 @@ fn with_old_store(files: [(Str, [u8])], scene: fn()) {
   })
 }
 
+// This takes the log past the size at which it makes a checkpoint.
+fn make_checkpoint() {
+  filler = "begin filler\nset filler padding {"x".repeat(66_000)}\nabort filler"
+  expect run_command("plant --as di run", input: filler).exit_code == 0
+}
+
 test "an earlier build's store has the same work, and that work can be finished" with scenarios {
   with_old_store(if each(false, true) { with_checkpoint } else { only_steps }, () => {
     expect run_command("plant sheet") == CommandResult { stdout: old_sheet }
@@ -59,9 +65,7 @@ test "an earlier build's unused reads stand, and those that it used up stay so" 
       .replace("    write  isolation\n", "    write  a\n    write  b\n    write  isolation\n")
     expect run_command("plant sheet") == CommandResult { stdout: sheet }
 
-    // This takes the log past the size at which it makes a checkpoint.
-    filler = "begin filler\nset filler padding {"x".repeat(66_000)}\nabort filler"
-    expect run_command("plant --as di run", input: filler).exit_code == 0
+    make_checkpoint()
     expect run_command("plant sheet") == CommandResult { stdout: sheet }
   })
 }
@@ -69,5 +73,94 @@ test "an earlier build's unused reads stand, and those that it used up stay so" 
 test "a log with edits from both rules on reads has the same work" with scenarios {
   with_old_store(mixed_steps, () => {
     expect run_command("plant sheet") == CommandResult { stdout: mixed_sheet }
+  })
+}
+
+// The replies are the same whether the entries come from a replay or from the archive.
+fn expect_on_record(looks: Str, replies: Str) {
+  expect run_command("plant run", input: looks) == CommandResult { stdout: "{replies}\n" }
+  make_checkpoint()
+  expect run_command("plant run", input: looks) == CommandResult { stdout: "{replies}\n" }
+}
+
+test "an earlier build's steps give the whole record" with scenarios {
+  with_old_store(only_steps, () => {
+    expect run_command("plant run", input: night_shift).exit_code == 0
+    expect_on_record(
+      "history permit\nhistory notice\nget order --at @7\nstale",
+      """
+        @6 by ann: set permit "draft"
+          read isolation as @5 left it
+          read missing, with no edit on record
+          read rules as @1 left it
+          held by ann, bob, cy
+          committed by cy from spares
+        @2 by ann: set notice "to be withdrawn"
+          held by ann
+          committed by ann from pump
+        @10 by bob: delete notice
+          held by bob
+          committed by bob from fan
+        new seal
+        permit: @6 read isolation, since changed by @16
+        """,
+    )
+  })
+}
+
+test "an earlier build's checkpoint gives its texts, and no edits for them" with scenarios {
+  with_old_store(with_checkpoint, () => {
+    expect_on_record(
+      "history order\nhistory tag\ntry history notice\ntry get order --at @7",
+      """
+        before the record: "new seal"
+        before the record: ""
+        refused: notice has no edit on record
+        refused: order has no committed text @7
+        """,
+    )
+  })
+}
+
+test "edits that were open at an earlier build's checkpoint have unknown owners" with scenarios {
+  with_old_store(with_checkpoint, () => {
+    withdraw = "di: delete idle rules\ndi: commit idle"
+    expect run_command("plant run", input: night_shift + withdraw).exit_code == 0
+    expect_on_record(
+      "history permit\nhistory rules\nstale",
+      """
+        @6 by ann: set permit "draft"
+          read isolation as @5 left it
+          read missing, with no edit on record
+          read rules, with no edit on record
+          held by ..., ann, bob, cy
+          committed by cy from spares
+        before the record: "edition 4"
+        @22 by di: delete rules
+          held by di
+          committed by di from idle
+        order: @8 read rules, since changed by @22
+        permit: @6 read isolation, since changed by @16
+        permit: @6 read rules, since changed by @22
+        """,
+    )
+  })
+}
+
+test "owners that aren't known stay so through a new checkpoint" with scenarios {
+  with_old_store(with_checkpoint, () => {
+    make_checkpoint()
+    expect run_command("plant --as ann commit seal").exit_code == 0
+    expect_on_record(
+      "history order",
+      """
+        before the record: "new seal"
+        @8 by bob: set order "two seals"
+          read order, with no edit on record
+          read rules, with no edit on record
+          held by ..., bob, ann
+          committed by ann from seal
+        """,
+    )
   })
 }
