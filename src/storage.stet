@@ -20,7 +20,10 @@ const checkpoint_bytes = 64 * 1024
 
 // From time to time the log starts again with a checkpoint, which replaces the steps before it.
 // Steps are replayed by today's rules, so those have to go on accepting whatever they once did.
-type Record = step(Step) | checkpoint(State)
+//
+// Only builds that kept no record of the paperwork saved `step`. They can't read `recorded_step`,
+// which stops them from replacing it with a checkpoint that leaves out its entries.
+type Record = step(Step) | checkpoint(State) | recorded_step(Step)
 
 Record is Bytes { is_saved = true }
 
@@ -63,19 +66,23 @@ fn recover(folder: Path) -> Storage {
 fn replay(edit state: State, encoded: [u8]) -> Bool {
   // No record is skipped: one that can't be read, or that the rules refuse, stops the replay.
   claim result == match bytes.try_decode<Record>(encoded) {
-    some(:step(_)) => State.apply returned _
+    some(:step(_) | :recorded_step(_)) => State.apply returned _
     some(:checkpoint(_)) => true
     none => false
   }
 
   // A step is made once, just as it was saved, and a checkpoint replaces all that came before it.
   claim State.apply.calls.size <= 1
-  claim before State.apply(_, step) { bytes.try_decode<Record>(encoded) == Record.step(step) }
+  claim before State.apply(_, step) {
+    bytes.try_decode<Record>(encoded) is some(:step(saved) | :recorded_step(saved))
+      and saved == step
+  }
+
   claim if bytes.try_decode<Record>(encoded) is some(:checkpoint(saved)) { state == saved }
 
   record = bytes.try_decode<Record>(encoded) else return false
   match take record {
-    :step(step) => state.apply(step) catch _ { return false }
+    :step(step) | :recorded_step(step) => state.apply(step) catch _ { return false }
     :checkpoint(saved) => state = saved
   }
 
@@ -94,7 +101,9 @@ pub fn Storage.apply(edit self, step: Step) {
   claim if succeeds { wal.BlockingLog.append returned _ }
   claim wal.BlockingLog.append.calls.size <= 1
   claim before wal.BlockingLog.append(_, _) { State.apply(_, step) returned _ }
-  claim before wal.BlockingLog.append(_, record) { record == bytes.encode(Record.step(step)) }
+  claim before wal.BlockingLog.append(_, record) {
+    record == bytes.encode(Record.recorded_step(step))
+  }
 
   // A step that's saved once is made once. It would be replayed twice if a checkpoint came first.
   claim State.apply.calls.size == 1
@@ -109,7 +118,7 @@ pub fn Storage.apply(edit self, step: Step) {
     for entry in @state.ledger.unfiled[earlier_entries..] { paperwork.add(entry) }
   }
 
-  @log.append(bytes.encode(Record.step(step)))
+  @log.append(bytes.encode(Record.recorded_step(step)))
   step_count.note(@folder, @state.history.steps_made())
   @log.checkpoint_if_due(put => {
     // Entries that can't be filed stay in the state, so the checkpoint keeps them.

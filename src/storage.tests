@@ -124,7 +124,12 @@ test "a step that's saved succeeds, even if it can't be counted" {
 
 // These have good checksums, so only the replay can object to them.
 fn step_record(operator: Str, action: Action) -> List<u8> {
-  bytes.encode(Record.step(Step { operator, transaction: "pump", action, at: Clock.now() }))
+  bytes.encode(Record.recorded_step(Step {
+    operator,
+    transaction: "pump",
+    action,
+    at: Clock.now(),
+  }))
 }
 
 test "a saved step that's refused or can't be read isn't skipped, and isn't removed" {
