@@ -26,6 +26,12 @@ pub Unreadable is Shown {
 
 // Adds the entries after `filed`, and returns the new extent once they're on disk.
 pub fn add(folder: Path, filed: Extent, entries: [Entry]) -> Extent {
+  claim if succeeds and not entries.is_empty() { io.File.sync returned _ }
+  claim before io.File.sync(_) { io.File.write_at returned _ }
+
+  // What's filed is never written over.
+  claim before io.File.write_at(_, at, _) { at == filed.size }
+
   if entries.is_empty() { return filed }
 
   var encoded = List<u8>()

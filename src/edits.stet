@@ -19,10 +19,10 @@ pub data Edit {
 
 // Whether `after` is the same edit, except that `giver` is a former owner if it has changed hands.
 pub spec fn is_passed_on(change: Edit, giver: Operator, receiver: Operator, after: Edit?) -> Bool {
+  if giver == receiver { return identical(after, change) }
   after is some(now)
     and identical(now, Edit { ..change, former_owners: now.former_owners })
-    and now.former_owners
-      == if giver == receiver { change.former_owners } else { change.former_owners + [some(giver)] }
+    and now.former_owners == change.former_owners + [some(giver)]
 }
 
 // Whether the order of the two edits matters, because one writes what the other reads or writes.

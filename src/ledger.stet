@@ -2,7 +2,7 @@
 // then those that aren't yet. It's in the order of the commits, and of the edits within each.
 import bytes { Bytes }
 import ./archive { Extent }
-import ./edits { Document, Edits, in_order }
+import ./edits { Document, Edit, Edits, Number, in_order }
 import ./entries { Committed, Entry }
 import ./steps { Step }
 
@@ -18,9 +18,55 @@ pub fn Ledger.new(documents: Map<Document, Text>) -> Ledger {
   }
 }
 
+pub spec fn is_entry_for(entry: Entry, step: Step, number: Number, change: Edit?) -> Bool {
+  entry is :committed(noted)
+    and noted.number == number
+    and identical(change, noted.change)
+    and noted.committer == step.operator
+    and noted.transaction == step.transaction
+    and noted.at == step.at
+}
+
+pub spec fn has_rising_numbers(entries: [Entry]) -> Bool {
+  every j in 0..entries.size {
+    every i in 0..j {
+      entries[i] is :committed(earlier)
+        and entries[j] is :committed(later)
+        and earlier.number < later.number
+    }
+  }
+}
+
 // Notes the edits that a step has committed.
 pub fn Ledger.record(edit self, step: Step, take committed: Edits) {
-  for number in in_order(committed) {
+  spec kept = (old @unfiled).size
+  claim @filed == old @filed
+    and kept <= @unfiled.size
+    and identical(@unfiled[..kept], (old @unfiled)[..])
+
+  claim every number, change in old committed {
+    any entry in @unfiled[kept..] { is_entry_for(entry, step, number, change) }
+  }
+
+  claim every entry in @unfiled[kept..] {
+    entry is :committed(noted) and (old committed).has(noted.number)
+  }
+
+  claim has_rising_numbers(@unfiled[kept..])
+
+  numbers = in_order(committed)
+  for at, number in numbers {
+    invariant @unfiled.size == kept + at and identical(@unfiled[..kept], (old @unfiled)[..])
+    invariant every i in 0..at {
+      is_entry_for(@unfiled[kept + i], step, numbers[i], (old committed).get(numbers[i]))
+    }
+
+    invariant every j in 0..at {
+      not committed.has(numbers[j]) and every i in 0..j { numbers[i] < numbers[j] }
+    }
+
+    invariant every left, change in committed { identical((old committed).get(left), change) }
+
     change = committed.swap_remove(number) else panic("each number comes once")
     @unfiled.push(:committed(Committed {
       number,
@@ -34,6 +80,10 @@ pub fn Ledger.record(edit self, step: Step, take committed: Edits) {
 
 // Moves the unfiled entries to the archive.
 pub fn Ledger.file(edit self, folder: Path) {
+  // They leave the state only once they're on disk.
+  claim if fails { identical(self, old self) }
+  claim if succeeds { archive.add(folder, old @filed, old @unfiled) returned _ }
+
   @filed = archive.add(folder, @filed, @unfiled)
   @unfiled.clear()
 }

@@ -46,6 +46,8 @@ fn open_storage(folder: Path, command: Command) -> Storage {
 }
 
 fn execute(edit opened: Storage, operator: Word?, command: Command) -> List<Text> {
+  claim if wal.BlockingLog.append failed _ { fails Failure { outcome: :broken, .. } }
+
   desk.execute(edit opened, operator, command) catch e {
     fail match e {
       Refusal(reason) => Failure {

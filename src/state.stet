@@ -1,8 +1,9 @@
 // All that outlives a restart: the store, the history of its open transactions, and its record.
 import bytes { Bytes }
+import ./edits { Document }
 import ./history { ChosenEdit, History }
-import ./ledger { Ledger }
-import ./steps { Step }
+import ./ledger { Ledger, has_rising_numbers, is_entry_for }
+import ./steps { Step, commits }
 import ./store { Store }
 
 pub type State {
@@ -36,6 +37,46 @@ pub fn State.apply(edit self, step: Step) {
   // The store makes this very step, once, and a refusal isn't hidden.
   claim succeeds == Store.apply(_, step) returned _
   claim Store.apply.calls.size == 1
+
+  // What's on record stays, and the step adds to its end.
+  spec kept = (old @ledger).unfiled.size
+  claim @ledger.filed == (old @ledger).filed and kept <= @ledger.unfiled.size
+  claim identical(@ledger.unfiled[..kept], (old @ledger).unfiled[..])
+
+  // Each edit that it commits has an entry, and no other edit does.
+  claim if succeeds and (old @store).open.get(step.transaction) is some(before) {
+    every number, change in before.work.edits {
+      not commits(step.action, number)
+        or any entry in @ledger.unfiled[kept..] { is_entry_for(entry, step, number, change) }
+    }
+  }
+
+  claim every entry in @ledger.unfiled[kept..] {
+    entry is :committed(noted)
+      and commits(step.action, noted.number)
+      and (old @store).open[step.transaction].work.edits.has(noted.number)
+  }
+
+  // They're oldest first, and none is there twice.
+  claim has_rising_numbers(@ledger.unfiled[kept..])
+
+  // A document changes only with a new entry, and then has the text of the newest.
+  claim every document: Document {
+    @store.documents.get(document) == (old @store).documents.get(document)
+      or any entry in @ledger.unfiled[kept..] {
+        entry is :committed(noted) and noted.change.document == document
+      }
+  }
+
+  claim every entry in @ledger.unfiled[kept..] {
+    entry is :committed(noted)
+      and (@store.documents.get(noted.change.document) == noted.change.text
+        or any other in @ledger.unfiled[kept..] {
+          other is :committed(later)
+            and later.number > noted.number
+            and later.change.document == noted.change.document
+        })
+  }
 
   chosen = chosen_edits(@store, step)
   committed = @store.apply(step)

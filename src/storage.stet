@@ -109,6 +109,9 @@ pub fn Storage.apply(edit self, step: Step) {
   claim State.apply.calls.size == 1
   claim before wal.BlockingLog.checkpoint_if_due(_, _) { wal.BlockingLog.append returned _ }
 
+  // The archive is never ahead of the log.
+  claim before archive.add(_, _, _) { wal.BlockingLog.append returned _ }
+
   // A count that got ahead of the log would keep a sound store from opening.
   claim before step_count.note(_, _) { wal.BlockingLog.append returned _ }
 

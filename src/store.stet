@@ -205,6 +205,17 @@ pub fn Store.apply(edit self, step: Step) -> Edits {
     }
   }
 
+  // It returns just the edits that the step commits, as they were. So none is open or aborted.
+  claim if succeeds {
+    every number: Number {
+      if commits(step.action, number) {
+        identical(result.get(number), (old @open)[step.transaction].work.edits.get(number))
+      } else {
+        not result.has(number)
+      }
+    }
+  }
+
   // Open work never shows in the documents: only a step that commits can change them.
   claim step.action is :commit | :commit_part(_) | :hand_over(_, _)
     or identical(@documents, old @documents)
@@ -277,6 +288,7 @@ pub fn Store.apply(edit self, step: Step) -> Edits {
       }
   }
 
+  proof no_edit_disturbs_another(self)
   name = step.transaction
   if step.action is not :begin { @check_owner(name, step.operator) }
   match step.action {
@@ -292,8 +304,7 @@ pub fn Store.apply(edit self, step: Step) -> Edits {
     :commit_part(part) => return @commit_part(name, part)
     :hand_over(to, committing) => {
       committed = @commit_part(name, committing)
-      @open[name].work.pass_on(step.operator, to)
-      @open[name].owner = to
+      @give(name, to)
       return committed
     }
     :split(part, into, owner) => @split(name, part, into, owner)
@@ -418,6 +429,16 @@ fn Store.commit_part(edit self, name: Str, part: Set<Number>) -> Edits {
   claim if fails { identical(self, old self) }
   claim @owner_of(name) == (old self).owner_of(name)
   claim if succeeds {
+    every number: Number {
+      if part.has(number) {
+        identical(result.get(number), before.get(number))
+      } else {
+        not result.has(number)
+      }
+    }
+  }
+
+  claim if succeeds {
     @open.get(name) is some(after) and every number: Number {
       if part.has(number) {
         not after.work.edits.has(number)
@@ -454,6 +475,27 @@ fn Store.commit_part(edit self, name: Str, part: Set<Number>) -> Edits {
   proof may_hold_fewer(old self, name, @open[name].work.locks)
   publish(edit @documents, finished.edits)
   finished.into_edits()
+}
+
+fn Store.give(edit self, name: Str, receiver: Operator) {
+  spec before = (old @open)[name]
+  claim every other: Name {
+    other == name or identical(@open.get(other), (old @open).get(other))
+  }
+
+  claim @owner_of(name) == receiver
+  claim identical(@open[name].work.standing_reads, before.work.standing_reads)
+  claim every number: Number {
+    @open[name].work.edits.has(number) == before.work.edits.has(number)
+  }
+
+  claim every number, change in before.work.edits {
+    is_passed_on(change, before.owner, receiver, @open[name].work.edits.get(number))
+  }
+
+  edit transaction = @open[name]
+  transaction.work.pass_on(transaction.owner, receiver)
+  transaction.owner = receiver
 }
 
 fn Store.split(edit self, name: Str, part: Set<Number>, into: Str, owner: Str) {
