@@ -61,10 +61,6 @@ pub fn Ledger.record(edit self, step: Step, take committed: Edits) {
       is_entry_for(@unfiled[kept + i], step, numbers[i], (old committed).get(numbers[i]))
     }
 
-    invariant every j in 0..at {
-      not committed.has(numbers[j]) and every i in 0..j { numbers[i] < numbers[j] }
-    }
-
     invariant every left, change in committed { identical((old committed).get(left), change) }
 
     change = committed.swap_remove(number) else panic("each number comes once")

@@ -111,6 +111,7 @@ fn run_script(options: Options) {
   lines = read_script(options.operator)
   var opened = open_storage(options.store.path(), options.command)
   for line in lines {
+    // A failed append ends the script, so no later line runs.
     invariant wal.BlockingLog.append never failed
 
     run_line(edit opened, line) catch failure {
