@@ -10,6 +10,9 @@
 //
 // The build of commit 2ae0267 made old_stores/second/, by running morning.txt on first/steps/. So
 // its log has edits from before reads stood, and from after.
+//
+// The build of commit 09a6056 made old_stores/third/, by running before.txt and then after.txt on
+// first/checkpoint/. Between them, a filler transaction released until the record was filed.
 import server/scenarios { CommandResult, run_command, write_file }
 import ./main
 
@@ -21,6 +24,9 @@ const night_shift: Str = embed "old_stores/first/night.txt"
 const night_replies: Str = embed "old_stores/first/night.out"
 const mixed_steps = embed "old_stores/second/steps/"
 const mixed_sheet: Str = embed "old_stores/second/sheet.out"
+const with_record = embed "old_stores/third/filed/"
+const record_looks: Str = embed "old_stores/third/look.txt"
+const record_replies: Str = embed "old_stores/third/look.out"
 
 fn with_old_store(files: [(Str, [u8])], scene: fn()) {
   scenarios.run(main.main, autostart: false, () => {
@@ -162,5 +168,12 @@ test "owners that aren't known stay so through a new checkpoint" with scenarios 
           committed by ann from seal
         """,
     )
+  })
+}
+
+test "a record that an earlier build filed is unchanged" with scenarios {
+  with_old_store(with_record, () => {
+    if each(false, true) { make_checkpoint() }
+    expect run_command("plant run", input: record_looks) == CommandResult { stdout: record_replies }
   })
 }

@@ -1,0 +1,7 @@
+cy: commit fan
+history order --times
+history gland
+history rounds
+history permit
+history isolation
+stale
