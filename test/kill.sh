@@ -39,4 +39,7 @@ for round in $(seq 20); do
   [ "$(grep 'owned by' sheet)" = "relay, owned by op$made" ]
   expect_equal "open edits" "$(grep -c '^    @' sheet)" $((edits - made))
   expect_equal "write locks" "$(grep -c '^    write ' sheet)" $((edits - made))
+
+  seq -f 'try history form/%g' "$edits" | "$PROGRAM" plant run | grep '^  committed' > committers
+  seq -f '  committed by op%g from relay' 0 $((made - 1)) | diff - committers
 done
