@@ -2,7 +2,7 @@
 // most commands needn't read them.
 //
 // The caller saves how much of the file counts. Anything after that is from a run that was cut
-// short, and is written over.
+// short, and is cut off before more is added.
 import bytes
 import crc
 import io
@@ -38,6 +38,9 @@ pub fn add(folder: Path, filed: Extent, entries: [Entry]) -> Extent {
   for entry in entries { bytes.encode_to(entry, edit encoded) }
 
   file = io.open_to_write("{folder}/{file_name}")
+
+  // If a sync has failed, what it covered could be lost even after it's written again.
+  file.resize(filed.size)
   file.write_at(filed.size, encoded)
   file.sync()
   Extent { size: filed.size + encoded.size, checksum: crc.crc32c(filed.checksum, encoded) }

@@ -12,11 +12,23 @@ test "entries outlive a power cut, in order" (first: List<Entry>, second: List<E
   expect read(".", filed) == first + second
 }
 
-test "entries whose extent wasn't saved are ignored, and then written over" {
+test "entries whose extent wasn't saved are ignored, and then replaced" {
   filed = add(".", Extent {}, texts(["permit"]))
   _ = add(".", filed, texts(["isolation", "order"]))
   expect read(".", filed) == texts(["permit"])
   expect read(".", add(".", filed, texts(["log"]))) == texts(["permit", "log"])
+}
+
+test "entries that are added again after a failed sync outlive a power cut" {
+  filed = add(".", Extent {}, texts(["permit"]))
+  long = [Entry.inherited("order", "x".repeat(10_000))]
+  simulate(() => {
+    _ = add(".", filed, long) catch _ { filed }
+  })
+
+  extended = add(".", filed, long)
+  Disk.restart(0)
+  expect read(".", extended) == texts(["permit"]) + long
 }
 
 test "a change to any byte is noticed" {
