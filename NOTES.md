@@ -1,7 +1,10 @@
 # Notes
 
 ## Open questions
-None.
+- Should the record work out an old edit's owners from the sheet's history? An earlier build's
+  checkpoint has each transaction's handovers, but not where its edits came among them. So every edit
+  that was open in one gets `...`, even if its transaction never changed hands. Settle this before
+  real stores are upgraded, since what's on record never changes.
 
 ## Rules that must always hold
 1. A part commits early only if it depends on nothing left uncommitted.
@@ -47,5 +50,8 @@ None.
 - A step may be saved just before a kill, and never reported. The sheet shows whether it was.
 - A store that's damaged isn't opened, and nor is one whose log has fewer steps than its file
   step_count says. Removing that file accepts the loss.
+- Nor is a store opened if its file `record` is missing or too short. Other damage to that file only
+  stops `history`, `stale` and `get --at`, with exit code 3. Only a backup mends either.
+- A step succeeds, with a warning, even if that file can't be written. The log keeps the entries.
 - Lost steps go unnoticed if they weren't counted: the count may miss the newest ones after a crash,
   and an earlier build's store has none until its next step. So copy the whole folder.
