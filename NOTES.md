@@ -1,10 +1,10 @@
 # Notes
 
 ## Open questions
-- Should the record work out an old edit's owners from the sheet's history? An earlier build's
-  checkpoint has each transaction's handovers, but not where its edits came among them. So every edit
-  that was open in one gets `...`, even if its transaction never changed hands. Settle this before
-  real stores are upgraded, since what's on record never changes.
+- Should an edit be droppable once its result has been read? The ticket on `drop` makes no exception.
+  But a permit could then commit on an isolation that never does, and the record would say that it
+  had read another. Rules 1, 10 and 14 forbid that, so such a drop is refused, as below. Allowing it
+  would take a change to those rules, and a way for the record to show a read of a dropped edit.
 
 ## Rules that must always hold
 1. A part commits early only if it depends on nothing left uncommitted.
@@ -24,6 +24,8 @@
     edit is.
 13. What's on record never changes or goes, and a document's last entry agrees with `get`.
 14. The record names just the edits whose results I read, and just the owners that my edit had.
+15. Once I'm told that an edit is dropped, it's never committed, even after a kill.
+16. A drop takes only the edits that I chose, and every edit that's left keeps its locks.
 
 ## Other rules
 - A step that meets a lock is refused at once, and names the holder. Nothing waits, so nothing deadlocks.
@@ -32,10 +34,15 @@
   or a join, and stays with the original in a split.
 - A split that would take away an edit to a document with a standing read is refused until the read
   ends. That's the reason given even if the edit is only one of the extras that the split needs.
+- A drop is refused if an edit that would be left, or a standing read, saw a chosen edit's result.
+  The refusal names the edits that would have to go too. A standing read is the reason given first,
+  even if it only saw one of those.
+- An old edit's unknown owners stay `...`, and are never worked out from the sheet's history.
 - In a store from before reads stood, each edit keeps just the reads that it had, and reads that
   were used up stay used up. Its unused reads stand.
 - Once this build has made a step in a store, a build from before the record refuses to open it.
-- A transaction stays open when `commit-part`, `hand-over` or `split` takes its last edit.
+- A build from before `drop` refuses to open a store that has a drop in its log or on its sheet.
+- A transaction stays open when `commit-part`, `hand-over`, `split` or `drop` takes its last edit.
 - An abort doesn't undo the parts that were committed early.
 - A transaction's history leaves the sheet when it closes, and its name is then free. Edits' numbers
   aren't reused.
