@@ -1,5 +1,5 @@
 // How each open transaction came to be: who began, split, joined, handed over or partly committed
-// it.
+// it, or dropped edits from it.
 import bytes { Bytes }
 import ./edits { Document, Number }
 import ./steps { Name, Step }
@@ -7,7 +7,7 @@ import ./steps { Name, Step }
 pub data ChosenEdit { number: Number, document: Document }
 
 // `serial` orders events, since the clock may be set back. `chosen` describes the edits that the
-// step picked out, which may have been committed since.
+// step picked out, which may no longer be open.
 pub data Event { serial: Int, step: Step, chosen: List<ChosenEdit> }
 
 pub type History { events: Map<Name, List<Event>>, last_serial: Int }
@@ -30,7 +30,7 @@ pub fn History.record(edit self, step: Step, take chosen: List<ChosenEdit>) {
   match step.action {
     :read(_) | :release_reads | :change(_, _) | :old_write(_, _) => {}  // The edits show these.
     :begin => @events[name] = [event]
-    :commit_part(_) | :hand_over(_, _) => @events[name].push(event)
+    :commit_part(_) | :hand_over(_, _) | :drop(_) => @events[name].push(event)
     :split(_, into, _) => {
       @events[name].push(event)
       @events[into] = copy @events[name]

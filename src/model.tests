@@ -166,6 +166,10 @@ fn Model.apply(edit self, step: Step) -> Bool {
 
       @close(other)
     }
+    :drop(part) => {
+      if not @numbers_of(name).has_all(part) { return false }
+      @edits.retain(change => not part.has(change.number))
+    }
     :abort => @close(name)
   }
 

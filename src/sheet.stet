@@ -72,6 +72,7 @@ fn event_line(event: Event) -> Text {
     :hand_over(to, _) => "committed {chosen} and handed {name} to {to}"
     :split(_, into, owner) => "split {chosen} from {name} into {into} for {owner}"
     :join(other) => "joined {other} into {name}"
+    :drop(_) => "dropped {chosen} from {name}"
     :read(_) | :release_reads | :change(_, _) | :old_write(_, _) | :commit | :abort =>
       panic("a history leaves these out")
   }

@@ -94,3 +94,20 @@ test "an edit lists each one that it depends on directly, once" {
   state.act(6, "ann", :change("permit", "draft"))
   expect lines(state).filter(line => line.contains("depends")) == ["      depends on @1 @2"]
 }
+
+test "a dropped edit is only in the history" {
+  var state = State()
+  state.act(6, "ann", :begin)
+  for document in ["isolation", "order", "log"] { state.act(7, "ann", :change(document, "x")) }
+  state.act(8, "ann", :drop(Set.of([3, 1])))
+  expect lines(state).join("\n").ends_with("""
+    pump, owned by ann
+      Edits
+        @2 by ann: set order "x"
+      Locks
+        write  order
+      History
+        1970-01-01 06:00 UTC  ann began pump
+        1970-01-01 08:00 UTC  ann dropped @1 (isolation), @3 (log) from pump
+    """)
+}

@@ -88,7 +88,8 @@ pub fn State.file_entries(edit self, folder: Path) { @ledger.file(folder) }
 
 // Returns those of the edits that the step picks out which are in its transaction.
 fn chosen_edits(store: Store, step: Step) -> List<ChosenEdit> {
-  :commit_part(part) | :hand_over(_, part) | :split(part, _, _) = step.action else return []
+  :commit_part(part) | :hand_over(_, part) | :split(part, _, _) | :drop(part) =
+    step.action else return []
   transaction = store.open.get(step.transaction) else return []
   part.keys().sorted().filter_map(number => {
     transaction.work.edits.get(number)

@@ -18,6 +18,7 @@ pub type Action =
   | hand_over(to: Operator, committing: Set<Number>)
   | split(part: Set<Number>, into: Name, owner: Operator)
   | join(other: Name)
+  | drop(part: Set<Number>)
   | abort
   // A change that also ends every standing read. Only earlier builds made these.
   | old_write(document: Document, text: Text?)
@@ -39,6 +40,15 @@ pub spec fn commits(action: Action, number: Number) -> Bool {
   match action {
     :commit => true
     :commit_part(part) | :hand_over(_, part) => part.has(number)
+    else => false
+  }
+}
+
+// Whether the action throws away this edit of its transaction.
+pub spec fn discards(action: Action, number: Number) -> Bool {
+  match action {
+    :abort => true
+    :drop(part) => part.has(number)
     else => false
   }
 }

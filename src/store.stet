@@ -6,7 +6,7 @@ import ./edits {
   Document, Edit, Edits, Number, Operator, clash, in_order, is_passed_on, is_self_contained,
 }
 import ./locks { Locks, fewer_stay_compatible, is_within }
-import ./steps { Name, Refusal, Step, commits, holder_after }
+import ./steps { Name, Refusal, Step, commits, discards, holder_after }
 import ./work { Work }
 
 pub data Transaction { owner: Operator, work: Work }
@@ -98,7 +98,7 @@ spec fn Store.has_standing_read_after(self, step: Step, name: Name, document: Do
   match step.action {
     :read(documents) => had or documents.has(document)
     :join(other) => had or @has_standing_read(other, document)
-    :commit_part(_) | :hand_over(_, _) | :split(_, _, _) => had
+    :commit_part(_) | :hand_over(_, _) | :split(_, _, _) | :drop(_) => had
     :change(written, _) => had and document != written
     :begin | :release_reads | :old_write(_, _) | :commit | :abort => false
   }
@@ -115,6 +115,7 @@ spec fn Store.may_hold_after(self, step: Step, name: Name, number: Number) -> Bo
     _ if name != step.transaction => had
     :change(_, _) | :old_write(_, _) => had or number == @last_number + 1
     :join(other) => had or @holds(other, number)
+    :drop(part) => had and not part.has(number)
     :abort => false
     else => had and not commits(step.action, number)
   }
@@ -159,6 +160,7 @@ spec fn Store.allows(self, step: Step) -> Bool {
     :commit_part(part) | :hand_over(_, part) => transaction.work.may_commit(part)
     :split(part, into, _) => not @open.has(into) and transaction.work.may_split_off(part)
     :join(other) => other != name and @owner_of(other) == step.operator
+    :drop(part) => every number in part { transaction.work.edits.has(number) }
     :release_reads | :commit | :abort => true
   }
 }
@@ -193,12 +195,13 @@ pub fn Store.apply(edit self, step: Step) -> Edits {
     }
   }
 
-  // An edit stays open until its own transaction commits it or aborts. It's unchanged, except that
-  // it gains a former owner just when it changes hands.
+  // An edit stays open until its own transaction commits it, drops it or aborts. It's unchanged,
+  // except that it gains a former owner just when it changes hands.
   claim if succeeds {
     every name, before in old @open {
       every number, change in before.work.edits {
-        (name == step.transaction and (commits(step.action, number) or step.action is :abort))
+        (name == step.transaction
+            and (commits(step.action, number) or discards(step.action, number)))
           or (@open.get(holder_after(step, name, number)) is some(after)
             and is_passed_on(change, before.owner, after.owner, after.work.edits.get(number)))
       }
@@ -248,7 +251,7 @@ pub fn Store.apply(edit self, step: Step) -> Edits {
     }
   }
 
-  // An edit that's committed or aborted is no longer open, and only a write makes a new one.
+  // An edit that's committed, dropped or aborted is no longer open, and only a write makes one.
   claim if succeeds {
     every name, after in @open {
       every number, _ in after.work.edits { (old self).may_hold_after(step, name, number) }
@@ -312,6 +315,7 @@ pub fn Store.apply(edit self, step: Step) -> Edits {
       @check_owner(other, step.operator)
       @join(name, other)
     }
+    :drop(part) => @drop_part(name, part)
     :abort => @open.swap_remove(name)
   }
 
@@ -579,6 +583,14 @@ fn Store.join(edit self, name: Str, other_name: Str) {
   other = @open[other_name]
   @open[name].work.absorb(other.work)
   @open.swap_remove(other_name)
+}
+
+fn Store.drop_part(edit self, name: Str, part: Set<Number>) {
+  for number in part {
+    if not @open[name].work.edits.has(number) { fail Refusal.no_such_edit(name, number) }
+  }
+
+  _ = @open[name].work.remove(part)
 }
 
 fn publish(edit documents: Map<Document, Text>, edits: Edits) {

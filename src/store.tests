@@ -110,3 +110,32 @@ test "only the owner of both transactions joins them, and their locks go along" 
   store.act("ann", "pump", :begin)
   expect store.act("ann", "pump", :change("rules", none)) fails :locked("rules", "fan", "bob")
 }
+
+test "a drop frees just the locks that only its edits needed" {
+  var store = day_shift()
+  store.act("ann", "pump", :read(["rota"]))
+  store.act("ann", "pump", :drop(Set.of([2])))
+  expect store.open["pump"].work.edits.keys() == [1, 3] and store.documents.is_empty()
+  for document in ["permit", "rules"] { store.act("bob", "fan", :change(document, none)) }
+  for document in ["isolation", "order", "rota"] {
+    expect store.act("bob", "fan", :change(document, none)) fails :locked(_, "pump", "ann")
+  }
+}
+
+test "after a drop, a transaction sees its newest edit that's left, or else the committed text" {
+  var store = day_shift()
+  store.act("ann", "pump", :commit_part(Set.of([3])))
+  for number in 4..=6 { store.act("ann", "pump", :change("order", "{number} seals")) }
+  for (number, seen) in [(5, "6 seals"), (6, "4 seals"), (4, "new seal")] {
+    store.act("ann", "pump", :drop(Set.of([number])))
+    expect store.text_seen_by("pump", "order") == seen
+  }
+}
+
+test "a drop takes nothing unless all of its edits are there, and are its owner's" {
+  var store = day_shift()
+  expect store.act("ann", "pump", :drop(Set.of([3, 4]))) fails :no_such_edit("pump", 4)
+  expect store.act("bob", "fan", :drop(Set.of([3]))) fails :no_such_edit("fan", 3)
+  expect store.act("bob", "pump", :drop(Set.of([3]))) fails :not_owner("pump", "ann")
+  expect store == day_shift()
+}
