@@ -1,5 +1,5 @@
 // Finds how a transaction's edits depend on each other, and suggests the extra edits that a part
-// needs. This only advises: early_commit and the locks decide whether a split is valid.
+// needs. This only advises: early_commit and Work decide whether a part is valid.
 import ./edits { Document, Edits, Number, in_order }
 
 pub type Cause = read_its_text | overwrote_it | replaced_what_it_read
@@ -40,15 +40,18 @@ pub fn links(edits: Edits) -> List<Link> {
 }
 
 // A part that commits early can't depend on the rest. If it's split off and stays open, the rest
-// can't depend on it either.
-pub type Purpose = commit | split
+// can't depend on it either. If it's dropped, all that matters is that the rest hasn't read it.
+pub type Purpose = commit | split | drop
 
 // Returns the fewest edits to add to `part` to make it valid.
 pub fn extras(edits: Edits, part: Set<Number>, purpose: Purpose) -> List<Extra> {
   var needs = Map<Number, List<Extra>>()
   for link in links(edits) {
-    needs.get_or_insert(link.later, []).push(Extra { number: link.earlier, link })
-    if purpose is :split {
+    if purpose is :commit | :split {
+      needs.get_or_insert(link.later, []).push(Extra { number: link.earlier, link })
+    }
+
+    if purpose is :split or (purpose is :drop and link.cause is :read_its_text) {
       needs.get_or_insert(link.earlier, []).push(Extra { number: link.later, link })
     }
   }

@@ -17,6 +17,12 @@ test "a commit pulls in earlier edits, and a split later ones too" {
   expect extras(edits, Set.of([3]), :split).is_empty()
 }
 
+test "a drop pulls in the edits that read it, and those that read them" {
+  edits = edits_of(["isolation", "permit isolation", "order permit", "isolation", "log isolation"])
+  expect extras(edits, Set.of([1]), :drop).map(extra => extra.number) == [2, 3]
+  expect extras(edits, Set.of([3]), :drop).is_empty()
+}
+
 type Paper = permit | isolation | order | log | rules
 data Sketch { writes: Paper, reads: Paper?, also_reads: Paper?, is_chosen: Bool }
 type Sketches = List<Sketch> where it.size <= 7  // Every subset of them is tried.
@@ -27,8 +33,17 @@ fn Sketch.text(self) -> Text {
 
 fn is_valid(edits: Edits, part: Set<Number>, purpose: Purpose) -> Bool {
   rest = Set.of(edits.keys()).difference(part)
-  early_commit.is_allowed(edits, part)
-    and (purpose is :commit or early_commit.is_allowed(edits, rest))
+  match purpose {
+    :commit => early_commit.is_allowed(edits, part)
+    :split => early_commit.is_allowed(edits, part) and early_commit.is_allowed(edits, rest)
+    :drop => rest.all(reader => not part.has_any(seen_by(edits, reader)))
+  }
+}
+
+fn seen_by(edits: Edits, reader: Number) -> Set<Number> {
+  Set.of(edits[reader].reads.filter_map(document => {
+    edits.keys().filter(number => number < reader and edits[number].document == document).max()
+  }))
 }
 
 fn subsets(numbers: [Number]) -> List<Set<Number>> {

@@ -102,6 +102,15 @@ fn Model.split(edit self, name: Str, part: Set<Int>, into: Str, owner: Str) -> B
   true
 }
 
+fn Model.drop_part(edit self, name: Str, part: Set<Int>) -> Bool {
+  if not @numbers_of(name).has_all(part) { return false }
+  left = @edits.filter(change => not part.has(change.number))
+  seen = left.flat_map(change => change.saw) + @standing.map(standing => standing.sighting)
+  if seen.any(sighting => sighting.number is some(number) and part.has(number)) { return false }
+  @edits = left
+  true
+}
+
 // Returns false if the step is refused.
 fn Model.apply(edit self, step: Step) -> Bool {
   name = step.transaction
@@ -166,10 +175,7 @@ fn Model.apply(edit self, step: Step) -> Bool {
 
       @close(other)
     }
-    :drop(part) => {
-      if not @numbers_of(name).has_all(part) { return false }
-      @edits.retain(change => not part.has(change.number))
-    }
+    :drop(part) => return @drop_part(name, part)
     :abort => @close(name)
   }
 
@@ -207,6 +213,7 @@ fn with_part(step: Step, part: Set<Int>) -> Step {
     :commit_part(_) => :commit_part(part)
     :hand_over(to, _) => :hand_over(to, part)
     :split(_, into, owner) => :split(part, into, owner)
+    :drop(_) => :drop(part)
     else => panic("only a step with a part can need extras")
   }
 
@@ -216,7 +223,7 @@ fn with_part(step: Step, part: Set<Int>) -> Step {
 // The refused step is accepted with the extras, but not if one is left out, and each reason is
 // true.
 fn Model.check_suggestion(self, step: Step, extras: [Extra]) {
-  :commit_part(part) | :hand_over(_, part) | :split(part, _, _) =
+  :commit_part(part) | :hand_over(_, part) | :split(part, _, _) | :drop(part) =
     step.action else panic("only a step with a part can need extras")
   whole = part.union(Set.of(extras.map(extra => extra.number)))
   expect not extras.is_empty() and whole.size == part.size + extras.size
@@ -336,7 +343,7 @@ fn random_step(edit rng: random.Rng, model: Model) -> Step {
   var part = model.numbers_of(transaction).filter(_ => rng.below(2) == 0)
   if rng.below(10) == 0 { part.add(rng.below(model.edits_made + 2)) }
 
-  action: Action = match rng.below(26) {
+  action: Action = match rng.below(28) {
     0..=1 => :begin
     2..=6 => :read(List.filled_by(1 + rng.below(2), _ => one_of(edit rng, papers)))
     7 => :release_reads
@@ -348,6 +355,7 @@ fn random_step(edit rng: random.Rng, model: Model) -> Step {
     21 => :join(one_of(edit rng, names))
     22 => :commit
     23..=24 => :old_write(one_of(edit rng, papers), "text {model.edits_made}")
+    25..=26 => :drop(part)
     else => :abort
   }
 

@@ -35,7 +35,7 @@ pub fn Paperwork.edits_to(self, document: Str) -> [Committed] {
 //
 // That's the newest one before it. While a read stands, its lock keeps others from editing the
 // document, and the transaction's own edit ends it. The one that was seen can't commit later than
-// its reader, so the answer never changes.
+// its reader, or be dropped without it, so the answer never changes.
 pub fn Paperwork.seen_by(self, reader: Number, document: Str) -> Number? {
   edits = @edits_to(document)
   edits[..edits.partition_point(each => each.number < reader)].last()?.number

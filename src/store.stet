@@ -160,7 +160,7 @@ spec fn Store.allows(self, step: Step) -> Bool {
     :commit_part(part) | :hand_over(_, part) => transaction.work.may_commit(part)
     :split(part, into, _) => not @open.has(into) and transaction.work.may_split_off(part)
     :join(other) => other != name and @owner_of(other) == step.operator
-    :drop(part) => every number in part { transaction.work.edits.has(number) }
+    :drop(part) => transaction.work.may_drop(part)
     :release_reads | :commit | :abort => true
   }
 }
@@ -413,6 +413,7 @@ pub fn Store.check_part(self, name: Str, part: Set<Number>, purpose: Purpose) {
 
   claim if purpose is :commit { succeeds == @open[name].work.may_commit(part) }
   claim if purpose is :split { succeeds == @open[name].work.may_split_off(part) }
+  claim if purpose is :drop { succeeds == @open[name].work.may_drop(part) }
 
   work = @open[name].work
   for number in part {
@@ -424,6 +425,7 @@ pub fn Store.check_part(self, name: Str, part: Set<Number>, purpose: Purpose) {
       fail Refusal.needs_extras(dependencies.extras(work.edits, part, :commit))
     }
     :split => if not work.can_separate(part) { fail split_refusal(name, work, part) }
+    :drop => if not work.can_do_without(part) { fail drop_refusal(name, work, part) }
   }
 }
 
@@ -586,11 +588,23 @@ fn Store.join(edit self, name: Str, other_name: Str) {
 }
 
 fn Store.drop_part(edit self, name: Str, part: Set<Number>) {
-  for number in part {
-    if not @open[name].work.edits.has(number) { fail Refusal.no_such_edit(name, number) }
+  @check_part(name, part, :drop)
+  _ = @open[name].work.remove(part)
+}
+
+// Says what has read the part. As for a split, a standing read comes first. It saw the newest edit
+// to its document, so the older ones are free to go.
+fn drop_refusal(name: Str, work: Work, part: Set<Number>) -> Refusal {
+  extras = dependencies.extras(work.edits, part, :drop)
+  newest = Map.of(in_order(work.edits), number => (work.edits[number].document, number))
+  for number in part.keys() + extras.map(extra => extra.number) {
+    document = work.edits[number].document
+    if work.standing_reads.has(document) and newest[document] == number {
+      return :standing_read(name, document)
+    }
   }
 
-  _ = @open[name].work.remove(part)
+  :needs_extras(extras)
 }
 
 fn publish(edit documents: Map<Document, Text>, edits: Edits) {

@@ -139,3 +139,32 @@ test "a drop takes nothing unless all of its edits are there, and are its owner'
   expect store.act("bob", "pump", :drop(Set.of([3]))) fails :not_owner("pump", "ann")
   expect store == day_shift()
 }
+
+test "an edit that another has read is only dropped along with it" {
+  var store = day_shift()
+  expect store.act("ann", "pump", :drop(Set.of([1]))) fails :needs_extras([
+    dependencies.Extra { number: 2, .. },
+  ])
+  expect store == day_shift()
+  store.act("ann", "pump", :drop(Set.of([1, 2])))
+}
+
+test "a standing read keeps the edit that it saw from being dropped, and no older one" {
+  var store = day_shift()
+  store.act("ann", "pump", :change("order", each(none, "two seals")))
+  store.act("ann", "pump", :read(["order"]))
+  store.act("ann", "pump", :drop(Set.of([3])))
+  expect store.act("ann", "pump", :drop(Set.of([4]))) fails :standing_read("pump", "order")
+  store.act("ann", "pump", :release_reads)
+  store.act("ann", "pump", :drop(Set.of([4])))
+}
+
+test "a standing read is the reason given just if it saw an edit that would have to go" {
+  var store = day_shift()
+  store.act("ann", "pump", :read(["permit"]))
+  expect store.act("ann", "pump", :drop(Set.of([1]))) fails :standing_read("pump", "permit")
+  store.act("ann", "pump", :release_reads)
+  store.act("ann", "pump", :change("permit", "signed"))
+  store.act("ann", "pump", :read(["permit"]))
+  expect store.act("ann", "pump", :drop(Set.of([1]))) fails :needs_extras([_])
+}

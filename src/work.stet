@@ -43,6 +43,10 @@ pub spec fn Work.may_split_off(self, part: Set<Number>) -> Bool {
   (every number in part { @edits.has(number) }) and @is_separable(part)
 }
 
+pub spec fn Work.may_drop(self, part: Set<Number>) -> Bool {
+  (every number in part { @edits.has(number) }) and @is_unread(part)
+}
+
 // Neither side depends on the other, and the part has no edit to what was read for the next one.
 pub spec fn Work.is_separable(self, part: Set<Number>) -> Bool {
   every number, moved in @edits {
@@ -50,6 +54,30 @@ pub spec fn Work.is_separable(self, part: Set<Number>) -> Bool {
       not @standing_reads.has(moved.document)
         and every other, left in @edits { part.has(other) or not clash(moved, left) }
     }
+  }
+}
+
+// No standing read, and no edit outside the part, saw the result of an edit in it.
+pub spec fn Work.is_unread(self, part: Set<Number>) -> Bool {
+  every number, source in @edits {
+    if part.has(number) {
+      not (@standing_reads.has(source.document) and @is_newest(number, source.document))
+        and every reader, left in @edits {
+          part.has(reader)
+            or not (left.reads.has(source.document)
+              and @is_newest_before(reader, number, source.document))
+        }
+    }
+  }
+}
+
+spec fn Work.is_newest(self, number: Number, document: Document) -> Bool {
+  every later, other in @edits { later <= number or other.document != document }
+}
+
+spec fn Work.is_newest_before(self, reader: Number, number: Number, document: Document) -> Bool {
+  number < reader and every between, other in @edits {
+    if number < between < reader { other.document != document }
   }
 }
 
@@ -178,6 +206,24 @@ pub fn Work.can_separate(self, part: Set<Number>) -> Bool {
   moving = Locks.of(@edits.filter((number, _) => part.has(number)))
   not moving.writes.has_any(@standing_reads)
     and @edits.all((number, left) => part.has(number) or not moving.blocks_edit(left))
+}
+
+pub fn Work.can_do_without(self, part: Set<Number>) -> Bool {
+  claim result == @is_unread(part)
+
+  var withdrawn = Set<Document>()  // Those whose newest edit so far is in the part.
+  for number in in_order(@edits) {
+    change = @edits[number]
+    if part.has(number) {
+      withdrawn.add(change.document)
+    } else if withdrawn.has_any(change.reads) {
+      return false
+    } else {
+      withdrawn.swap_remove(change.document)
+    }
+  }
+
+  not withdrawn.has_any(@standing_reads)
 }
 
 // Takes out the edits in `part`, and returns them. The standing reads stay.
