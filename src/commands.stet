@@ -16,6 +16,7 @@ pub type Command =
   | hand_over(transaction: Word, HandOver)  // commit some edits, and give away the rest
   | split(transaction: Word, edits: Choices, Split)  // move some edits to a new transaction
   | join(transaction: Word, other: Word)  // move all of the other's work into the transaction
+  | drop(transaction: Word, edits: Choices)  // throw away some edits, and keep the rest open
   | abort(transaction: Word)  // drop every open edit, and close the transaction
   | get(document: Word, Get)  // print a committed document
   | list  // print all the committed documents

@@ -101,6 +101,11 @@ pub fn execute(edit storage: Storage, operator: Operator?, command: Command) -> 
       act(edit storage, operator, name, :join(other))
       [holding(storage.state.store, name)]
     }
+    :drop(name, choices) => {
+      part = choose(storage.state.store, name, choices, :drop, with_extras: false)
+      act(edit storage, operator, name, :drop(part))
+      ["{name}: dropped {wording.numbers(part.keys())}", holding(storage.state.store, name)]
+    }
     :abort(name) => ["{name}: dropped {close(edit storage, operator, name, :abort)} and closed"]
     :get(document, options) if options.at is some(at) => [
       storage.consult(paperwork => paperwork.text_at(document, at.number))

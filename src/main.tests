@@ -100,6 +100,7 @@ test "no command lets another operator change my work" with scenarios {
     "split pump order --into seal --to ann",
     "join pump fan",
     "join fan pump",
+    "drop pump order",
     "abort pump",
   )
   with_day_shift(() => {

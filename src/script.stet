@@ -104,6 +104,7 @@ test "a command that makes a step needs an operator" {
     "hand-over pump --to bob",
     "split pump @1 --into seal --to bob",
     "join pump fan",
+    "drop pump @1",
     "abort pump",
   )
   expect parse(command, "ann").size == 1
