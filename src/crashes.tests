@@ -148,3 +148,24 @@ test "whatever fails while a store is made, making it again works" with scenario
     expect run_command("plant run", input: day_shift).exit_code == 0
   })
 }
+
+const drop_two = "plant --as ann drop pump permit order"
+
+test "whatever fails, a drop happens whole or not at all" with scenarios {
+  with_day_shift(() => check_all_or_nothing(drop_two, reads: views, ignored_files: unsynced))
+}
+
+test "a drop and another command at once act as if one ran after the other" with scenarios {
+  other: Move = each(:hand_to_cy, :split, :commit, :take_order)
+  with_day_shift(() => check_concurrent(drop_two, other.arguments, reads: views))
+}
+
+test "whatever fails, edits that were reported as dropped are never committed" with scenarios {
+  with_day_shift(() => {
+    was_reported = simulate(() => run_command(drop_two)).stdout != ""
+    power_loss()
+    reply = run_command(Move.commit.arguments).stdout
+    expect reply == "pump: committed @1 and closed\n"
+      or (not was_reported and reply == "pump: committed @1 @2 @3 and closed\n")
+  })
+}

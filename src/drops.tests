@@ -1,5 +1,5 @@
 // Dropping a mistaken edit. These run the real main, and each command is a restart.
-import server/scenarios { CommandResult, run_command }
+import server/scenarios { CommandResult, move_clock, power_loss, run_command }
 import ./main
 
 fn with_empty_store(scene: fn()) {
@@ -205,5 +205,22 @@ test "a permit never commits on a dropped isolation, and its record names the on
         held by ann
         committed by ann from pump
       """
+  })
+}
+
+// This takes the log past the size at which it makes a checkpoint.
+const filler = "di: begin filler\ndi: read filler {"x".repeat(66_000)}\ndi: abort filler"
+
+test "a drop, its time and its used number outlive a checkpoint and a power cut" with scenarios {
+  with_empty_store(() => {
+    _ = replies_to("ann: begin pump\nann: set pump log quiet")
+    move_clock(8h)
+    _ = replies_to("ann: drop pump log")
+    move_clock(24h)
+    _ = replies_to(each("", filler))
+    power_loss()
+    expect replies_to("sheet").ends_with("2027-03-01 17:00 UTC  ann dropped @1 (log) from pump")
+    expect replies_to("ann: set pump tag hung\nann: commit pump")
+      == "pump: @2 set tag \"hung\"\npump: committed @2 and closed"
   })
 }

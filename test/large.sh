@@ -18,6 +18,13 @@ edits=5000
 if "$PROGRAM" plant check outage "@$edits" 2> refusal; then exit 1; fi
 [ "$(wc -l < refusal)" -eq "$edits" ]
 
+# Nor can the first be dropped without all the others. The newer half can go, in a copy.
+if "$PROGRAM" plant --as ann drop outage @1 2> refusal; then exit 1; fi
+[ "$(wc -l < refusal)" -eq "$edits" ]
+cp -R plant spare
+"$PROGRAM" spare --as ann drop outage $(seq -f 'form/%g' $((edits / 2 + 1)) "$edits") > /dev/null
+[ "$("$PROGRAM" spare sheet | grep -c '^    write ')" -eq $((edits / 2)) ]
+
 "$PROGRAM" plant run > /dev/null <<SCRIPT
 ann: split outage @1 --into all --with-extras
 ann: join outage all
