@@ -108,6 +108,11 @@ spec fn Store.holds(self, name: Name, number: Number) -> Bool {
   @open.get(name) is some(transaction) and transaction.work.edits.has(number)
 }
 
+// Whether the number has been given to an edit that's no longer open.
+spec fn Store.is_spent(self, number: Number) -> Bool {
+  number <= @last_number and every _, one in @open { not one.work.edits.has(number) }
+}
+
 spec fn Store.may_hold_after(self, step: Step, name: Name, number: Number) -> Bool {
   had = @holds(name, number)
   match step.action {
@@ -208,7 +213,7 @@ pub fn Store.apply(edit self, step: Step) -> Edits {
     }
   }
 
-  // It returns just the edits that the step commits, as they were. So none is open or aborted.
+  // It returns just the edits that the step commits, as they were. So none is open or discarded.
   claim if succeeds {
     every number: Number {
       if commits(step.action, number) {
@@ -258,6 +263,26 @@ pub fn Store.apply(edit self, step: Step) -> Edits {
     }
   }
 
+  // A dropped edit's number is spent, and no later step opens or commits an edit with such a
+  // number.
+  claim if succeeds and step.action is :drop(part) {
+    every number in part { @is_spent(number) }
+  }
+
+  claim if succeeds {
+    every number: Number {
+      if (old self).is_spent(number) { @is_spent(number) and not result.has(number) }
+    }
+  }
+
+  // A drop frees every lock that the remaining work doesn't need.
+  claim if succeeds and step.action is :drop(_) { @open[step.transaction].work.has_no_spare_lock() }
+
+  // A drop never takes an edit from under a read, whether that stands or is an open edit's.
+  claim if succeeds and step.action is :drop(_) {
+    @open[step.transaction].work.keeps_what_it_saw_in((old @open)[step.transaction].work)
+  }
+
   // A handover gives the new owner every edit that it doesn't commit.
   claim if succeeds and step.action is :hand_over(to, committing) {
     @open.get(step.transaction) is some(after)
@@ -269,7 +294,7 @@ pub fn Store.apply(edit self, step: Step) -> Edits {
   }
 
   // A read stands until its transaction edits that document, releases or ends. So it lasts through
-  // other edits, a partial commit, a handover, a split and a join. No other read stands.
+  // other edits, a partial commit, a handover, a split, a join and a drop. No other read stands.
   claim if succeeds {
     every name: Name {
       every document: Document {
@@ -588,8 +613,31 @@ fn Store.join(edit self, name: Str, other_name: Str) {
 }
 
 fn Store.drop_part(edit self, name: Str, part: Set<Number>) {
+  spec before = (old @open)[name]
+  claim succeeds == before.work.may_drop(part)
+  claim if fails { identical(self, old self) }
+  claim every other: Name {
+    other == name or identical(@open.get(other), (old @open).get(other))
+  }
+
+  claim if succeeds {
+    @open.get(name) is some(after)
+      and after.owner == before.owner
+      and identical(after.work.standing_reads, before.work.standing_reads)
+      and after.work.has_no_spare_lock()
+      and after.work.keeps_what_it_saw_in(before.work)
+      and every number: Number {
+        if part.has(number) {
+          not after.work.edits.has(number)
+        } else {
+          identical(after.work.edits.get(number), before.work.edits.get(number))
+        }
+      }
+  }
+
   @check_part(name, part, :drop)
   _ = @open[name].work.remove(part)
+  proof may_hold_fewer(old self, name, @open[name].work.locks)
 }
 
 // Says what has read the part. As for a split, a standing read comes first. It saw the newest edit

@@ -59,26 +59,37 @@ pub spec fn Work.is_separable(self, part: Set<Number>) -> Bool {
 
 // No standing read, and no edit outside the part, saw the result of an edit in it.
 pub spec fn Work.is_unread(self, part: Set<Number>) -> Bool {
-  every number, source in @edits {
-    if part.has(number) {
-      not (@standing_reads.has(source.document) and @is_newest(number, source.document))
-        and every reader, left in @edits {
-          part.has(reader)
-            or not (left.reads.has(source.document)
-              and @is_newest_before(reader, number, source.document))
-        }
+  every source in part {
+    not @was_seen_by_standing_read(source)
+      and every reader, _ in @edits { part.has(reader) or not @was_seen_by(source, reader) }
+  }
+}
+
+// Each of its reads that saw an edit in the earlier work still leads to that edit.
+pub spec fn Work.keeps_what_it_saw_in(self, earlier: Work) -> Bool {
+  every source, _ in earlier.edits {
+    (@was_seen_by_standing_read(source) or not earlier.was_seen_by_standing_read(source))
+      and every reader, _ in @edits {
+        @was_seen_by(source, reader) or not earlier.was_seen_by(source, reader)
+      }
+  }
+}
+
+// An edit ends the read of its document, so one that still stands saw the newest.
+spec fn Work.was_seen_by_standing_read(self, source: Number) -> Bool {
+  @edits.get(source) is some(seen)
+    and @standing_reads.has(seen.document)
+    and every later, other in @edits { later <= source or other.document != seen.document }
+}
+
+spec fn Work.was_seen_by(self, source: Number, reader: Number) -> Bool {
+  source < reader
+    and @edits.get(source) is some(seen)
+    and @edits.get(reader) is some(change)
+    and change.reads.has(seen.document)
+    and every between, other in @edits {
+      if source < between < reader { other.document != seen.document }
     }
-  }
-}
-
-spec fn Work.is_newest(self, number: Number, document: Document) -> Bool {
-  every later, other in @edits { later <= number or other.document != document }
-}
-
-spec fn Work.is_newest_before(self, reader: Number, number: Number, document: Document) -> Bool {
-  number < reader and every between, other in @edits {
-    if number < between < reader { other.document != document }
-  }
 }
 
 // The locks of two pieces of work conflict just where the work itself does.
@@ -211,16 +222,50 @@ pub fn Work.can_separate(self, part: Set<Number>) -> Bool {
 pub fn Work.can_do_without(self, part: Set<Number>) -> Bool {
   claim result == @is_unread(part)
 
+  numbers = in_order(@edits)
+  prove every number, _ in @edits {
+    any j in 0..numbers.size { numbers[j] == number }
+  }
+
+  prove every j in 0..numbers.size { @edits.has(numbers[j]) }
   var withdrawn = Set<Document>()  // Those whose newest edit so far is in the part.
-  for number in in_order(@edits) {
+  for at, number in numbers {
+    invariant every document in withdrawn {
+      any i in 0..at {
+        part.has(numbers[i]) and @edits[numbers[i]].document == document and every j in 0..at {
+          numbers[j] <= numbers[i] or @edits[numbers[j]].document != document
+        }
+      }
+    }
+
+    invariant every i in 0..at {
+      not part.has(numbers[i]) or withdrawn.has(@edits[numbers[i]].document) or any j in 0..at {
+        numbers[j] > numbers[i] and @edits[numbers[j]].document == @edits[numbers[i]].document
+      }
+    }
+
+    invariant every j in 0..at {
+      part.has(numbers[j]) or every source in part { not @was_seen_by(source, numbers[j]) }
+    }
+
     change = @edits[number]
     if part.has(number) {
       withdrawn.add(change.document)
     } else if withdrawn.has_any(change.reads) {
+      prove every earlier, _ in @edits {
+        earlier >= number or any j in 0..at { numbers[j] == earlier }
+      }
+
+      prove any document in withdrawn { change.reads.has(document) }
+      prove any source in part { @was_seen_by(source, number) }
       return false
     } else {
       withdrawn.swap_remove(change.document)
     }
+  }
+
+  prove every document in withdrawn {
+    not @standing_reads.has(document) or any source in part { @was_seen_by_standing_read(source) }
   }
 
   not withdrawn.has_any(@standing_reads)
