@@ -13,6 +13,9 @@
 //
 // The build of commit 09a6056 made old_stores/third/, by running before.txt and then after.txt on
 // first/checkpoint/. Between them, a filler transaction released until the record was filed.
+//
+// The build of commit 8c23f3d made old_stores/fourth/ in the same way, but on an empty store. It
+// has a drop on each side of its checkpoint.
 import server/scenarios { CommandResult, run_command, write_file }
 import ./main
 
@@ -27,6 +30,8 @@ const mixed_sheet: Str = embed "old_stores/second/sheet.out"
 const with_record = embed "old_stores/third/filed/"
 const record_looks: Str = embed "old_stores/third/look.txt"
 const record_replies: Str = embed "old_stores/third/look.out"
+const with_drops = embed "old_stores/fourth/dropped/"
+const drops_sheet: Str = embed "old_stores/fourth/sheet.out"
 
 fn with_old_store(files: [(Str, [u8])], scene: fn()) {
   scenarios.run(main.main, autostart: false, () => {
@@ -175,5 +180,11 @@ test "a record that an earlier build filed is unchanged" with scenarios {
   with_old_store(with_record, () => {
     if each(false, true) { make_checkpoint() }
     expect run_command("plant run", input: record_looks) == CommandResult { stdout: record_replies }
+  })
+}
+
+test "edits that an earlier build dropped stay dropped" with scenarios {
+  with_old_store(with_drops, () => {
+    expect run_command("plant sheet") == CommandResult { stdout: drops_sheet }
   })
 }
