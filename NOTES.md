@@ -37,7 +37,6 @@
 - A drop is refused if an edit that would be left, or a standing read, saw a chosen edit's result.
   The refusal names the edits that would have to go too. A standing read is the reason given first,
   even if it only saw one of those.
-- An old edit's unknown owners stay `...`, and are never worked out from the sheet's history.
 - In a store from before reads stood, each edit keeps just the reads that it had, and reads that
   were used up stay used up. Its unused reads stand.
 - Once this build has made a step in a store, a build from before the record refuses to open it.
