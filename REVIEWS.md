@@ -71,3 +71,67 @@ I tried each of these. README.md or NOTES.md names most of them, but they could 
   and piped into itself. Closed and full outputs, and eight operators dropping edits at once.
 - Texts that look like options or edits, control characters, invalid UTF-8, CRLF and the largest edit
   number. A text of 300 MB, a store of 1.2 GB of texts, 20,000 drops and 10,000 joins.
+
+## 2027-01-08, a second look at the same code (dab85d1)
+
+I looked where the first review didn't, and found one more way to lose data and one more slowdown.
+
+### Bugs
+**1. Restoring a log that was cut short, as the message says to, erases the restored file.** The cut
+here stands for a copy or a move that stopped halfway.
+
+    handover data init
+    { echo begin pump; seq -f 'set pump permit/%g issued' 20; echo commit pump; } |
+      handover data --as ann run
+    mv data/steps.0 whole; head -c 1000 whole > data/steps.0
+    handover data list    # its log has only 15 of its 22 steps. Restore it, or ...
+    mv whole data/steps.0
+    handover data list
+
+- Right: the 20 committed permits. The one damaged file is whole again, and the only command since
+  was a `list` that couldn't open the store. Without that first `list`, all 20 do come back.
+- Seen: the same message, and exit code 3. The intact `steps.0` is now 64 bytes, with no word of that,
+  and `permit/20` is in none of the folder's files. If it was the only copy, the commit is lost for
+  good. Removing `step_count`, the message's other advice, then gives no documents, and `pump` open
+  again with 14 edits. Restoring every file of the folder works, but nothing says that it's needed.
+
+**2. Joining jobs into one long-lived transaction slows every command to 14 s.** This is like the first
+review's bug 2, but it has no split, so try both after a fix. No transaction has more than one edit.
+
+    handover data init
+    awk 'BEGIN { print "begin desk"; for (i = 0; i < 45000; i++) { d = "d" i % 5000
+      printf "begin job\nset job %s %0100d\njoin desk job\ncommit-part desk %s\n", d, i, d } }' |
+      handover data --as ann run
+    handover data get d1
+
+- Right: under half a second for `get`, which the ticket on the record asks of a year's 50,000 edits.
+  With the edits made in `desk` itself it takes 0.06 s, after 23 s of scripts.
+- Seen: 76 s for the script, and then 14 s for each `get`, on a store of 14 MB.
+- Far fewer are needed along with splits. I handed one transaction on through a year's 1,095 shifts
+  of 46 edits, and each shift split off just two jobs and joined them back. `get`, `list`, `sheet`,
+  `stale` and `history` then took 14 to 17 s each, against 0.05 to 0.14 s without those two jobs.
+
+### For the owner to decide
+I tried each of these. They follow from README.md or NOTES.md, but could hurt a user.
+1. **A permit that's finished after a split never shows as stale.** Ann reads `isolation`, drafts
+   `permit` and splits it off to Bob. He sets its final text and commits. The isolation then changes, and
+   the store says `nothing is stale`. Her read stayed behind, and the split's reply doesn't say so.
+2. **Trouble with `record` locks everyone out of the open work.** If it's missing, even `sheet` and `get`
+   fail, and no way to accept the loss is offered. A changed byte goes unnoticed while commits go on.
+   Copying an older backup of that file over it then loses the newer entries, and stops `sheet` too.
+3. **Never releasing is costly even in a transaction of one edit.** A year of `read`, `set` and
+   `commit-part` in one transaction, reading 2,500 documents in all, made a store of 588 MB. `get` took
+   2.8 s, and `stale` took 17 s and 10 GB. README.md gives that cost only for large transactions.
+
+### What else I tried
+- 266,000 random commands in 300 stores, against a new model that favours splits and joins. About 26,500
+  of each were accepted, and 19,000 handovers. The extras, locks, owners, `history` and `stale` all agreed.
+- 120 random stores that were written by four earlier builds, with 297 upgrades between them and this
+  one. Each upgrade kept the sheet, the documents and the record. The three builds from before the record
+  then refused every store, and did it no harm.
+- A kill, an I/O error or a full disk while recovering from a torn step: 480 runs, and nothing was lost.
+- Each file removed, cut or damaged, then looked at, and then put back. Only bug 1 came of that.
+- 16 operators making 10,834 commits, all on record, with no run over 0.5 s. Of 1,586 copies of the
+  folder taken meanwhile, six were refused as incomplete. Also eight `init`s at once.
+- A text with nearly every Unicode character and lines like the log's own, odd folder names, options
+  in odd places, and 50,000 edits to one document.
