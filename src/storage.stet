@@ -53,6 +53,10 @@ pub fn open(folder: Path) -> Storage {
 }
 
 fn recover(folder: Path) -> Storage {
+  // A refusal changes no file: only opening the log can, and nothing is refused after that.
+  claim never uses files except [files.read, io.lock, wal.open_blocking]
+  claim if fails { wal.open_blocking never returned _ }
+
   lock = io.lock("{folder}/")
   var state = State()
   var log = wal.open_blocking(folder, log_name, record => replay(edit state, record))

@@ -100,6 +100,25 @@ test "after damage to any one file, a store has all its work or isn't opened" (p
   expect reopened.state == before
 }
 
+test "a refusal changes no file, so putting back the damaged ones mends the store" (place: u16) {
+  var storage = create("plant")
+  storage.log.set_checkpoint_size(each(1, checkpoint_bytes))
+  before = work_a_shift(storage)
+  sound = copy Fs.files
+  names = io.list_names("plant")
+  first = each(0..names.size)
+  damaged = Set.of([names[first], names[each(first..names.size)]])
+  for name in damaged { damage("plant/{name}", each(Damage.all), place) }
+
+  found = copy Fs.files
+  _ = (if place % 2 == 0 { create("plant") } else { open("plant") }) catch _ {
+    expect Fs.files == found
+    for name in damaged { io.save("plant/{name}", sound["plant/{name}"]) }
+    expect open("plant").state == before
+    return
+  }
+}
+
 test "a store that has lost steps opens once its count is removed" {
   before = work_a_shift(create("plant"))
   step_count.note("plant", before.history.steps_made() + 1)
