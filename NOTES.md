@@ -26,6 +26,7 @@
 14. The record names just the edits whose results I read, and just the owners that my edit had.
 15. Once I'm told that an edit is dropped, it's never committed, even after a kill.
 16. A drop takes only the edits that I chose, and every edit that's left keeps its locks.
+17. A command that refuses to open my store, or to make one, changes no file that's in the folder.
 
 ## Other rules
 - A step that meets a lock is refused at once, and names the holder. Nothing waits, so nothing deadlocks.

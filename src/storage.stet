@@ -9,11 +9,13 @@ import io
 import server/wal
 import ./archive
 import ./paperwork { Paperwork }
+import ./stand_in { StandIn }
 import ./state { State }
 import ./step_count
 import ./steps { Step }
 
 const log_name = "steps"
+const log_files: List<Text> = ["{log_name}.0", "{log_name}.1"]
 
 // Every command starts by replaying the log, so it's kept shorter than a server's would be.
 const checkpoint_bytes = 64 * 1024
@@ -45,7 +47,7 @@ pub fn create(folder: Path) -> Storage {
 
 // Fails if there's no store, so that a mistyped folder can't pass for one with no open work.
 pub fn open(folder: Path) -> Storage {
-  if not io.exists("{folder}/{log_name}.0") and not io.exists("{folder}/{log_name}.1") {
+  if not has_log(folder) {
     fail error.other("there's no store in that folder, and `init` makes one")
   }
 
@@ -54,16 +56,43 @@ pub fn open(folder: Path) -> Storage {
 
 fn recover(folder: Path) -> Storage {
   // A refusal changes no file: only opening the log can, and nothing is refused after that.
-  claim never uses files except [files.read, io.lock, wal.open_blocking]
+  claim never uses files except [
+    files.read,
+    io.lock,
+    StandIn.new,
+    stand_in.remove_if_empty,
+    wal.open_blocking,
+  ]
   claim if fails { wal.open_blocking never returned _ }
+  claim before wal.open_blocking(_, _, _) { inspect returned _ }
 
   lock = io.lock("{folder}/")
-  var state = State()
-  var log = wal.open_blocking(folder, log_name, record => replay(edit state, record))
-  step_count.check(folder, state.history.steps_made())
-  archive.check(folder, state.ledger.filed)
+  state = inspect(folder)
+
+  // The lock has kept others out, so these are the records that have just been replayed.
+  var log = wal.open_blocking(folder, log_name, _ => true)
   log.set_checkpoint_size(checkpoint_bytes)
   Storage { state, loaded: none, folder, log, lock }
+}
+
+// Reads the store, and fails if it mustn't be opened. This has to come first, since opening a log
+// that has lost its end rewrites it, and the whole file would then be erased as the older one.
+fn inspect(folder: Path) -> State {
+  state = if has_log(folder) { read_log(folder) } else { State() }
+  step_count.check(folder, state.history.steps_made())
+  archive.check(folder, state.ledger.filed)
+  state
+}
+
+fn has_log(folder: Path) -> Bool { log_files.any(name => io.exists("{folder}/{name}")) }
+
+fn read_log(folder: Path) -> State {
+  // Opening a log takes a missing file for an empty one, but `wal.read` has to find both.
+  missing = log_files.filter(name => not io.exists("{folder}/{name}"))
+  _stand_ins = missing.map(name => StandIn("{folder}/{name}"))
+  var state = State()
+  wal.read(folder, log_name, record => replay(edit state, record))
+  state
 }
 
 // Returning false keeps the store from opening.
