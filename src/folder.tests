@@ -1,5 +1,7 @@
 // A store's folder in which files are lost, put back or someone else's. These run the real main.
-import server/scenarios { CommandResult, read_file_bytes, run_command, write_file }
+import server/scenarios {
+  CommandResult, read_file, read_file_bytes, remove_file, run_command, write_file,
+}
 import ./main
 
 const ready = CommandResult { stdout: "the store is ready\n" }
@@ -28,5 +30,82 @@ test "a log that was cut short can be put back, as the refusal says" with scenar
     write_file("plant/steps.0", whole)
     expect run_command("plant list")
       == CommandResult { stdout: permits.map(each => "{each} \"issued\"\n").join("") }
+  })
+}
+
+// Commits an edit that takes the log past the size at which its entries are filed.
+const long_commit = "begin job\nset job log {"x".repeat(66_000)}\ncommit job"
+
+fn name_is_taken(name: Str) -> CommandResult {
+  CommandResult {
+    exit_code: 3,
+    stderr: "handover: can't open the store: that folder has no log, but has a file called {name}, which a new store would write over. Move it elsewhere or choose another folder. If it's a lost store's, restore steps.0 and steps.1 instead\n",
+  }
+}
+
+test "a store isn't made where it would write over my file" with scenarios {
+  (name, notes) =
+    each(("record", "shift notes, only copy\n"), ("step_count", "stairs to the turbine hall: 42\n"))
+  scenarios.run(main.main, autostart: false, () => {
+    write_file("plant/{name}", notes)
+    expect run_command("plant init") == name_is_taken(name)
+    expect run_command("plant --as ann begin pump") == CommandResult {
+      exit_code: 3,
+      stderr: "handover: can't open the store: there's no store in that folder, and `init` makes one\n",
+    }
+
+    expect read_file("plant/{name}") == notes
+  })
+}
+
+test "starting again doesn't erase a lost store's record" with scenarios {
+  with_empty_store(() => {
+    run_as_ann("begin pump\nset pump permit issued\ncommit pump\n{long_commit}")
+    record = read_file_bytes("plant/record") else panic("the entries were filed")
+    for name in ["steps.0", "steps.1", "step_count"] { remove_file("plant/{name}") }
+    expect run_command("plant init") == name_is_taken("record")
+    expect read_file_bytes("plant/record") == record
+  })
+}
+
+test "other files don't stop `init`, and nor does a sound store" with scenarios {
+  script = """
+    ann: begin desk
+    ann: set desk permit draft
+    ann: set desk order seal
+    ann: split desk permit --into job --to bob
+    bob: hand-over job --to ann
+    ann: join desk job
+    ann: split desk order --into job
+    ann: commit job
+    ann: hand-over desk --to cy
+    cy: commit-part desk permit
+    """
+  replies = """
+    desk: begun
+    desk: @1 set permit "draft"
+    desk: @2 set order "seal"
+    job: bob holds @1
+    desk: ann holds @2
+    job: committed no edits
+    job: ann holds @1
+    desk: ann holds @1 @2
+    job: ann holds @2
+    desk: ann holds @1
+    job: committed @2 and closed
+    desk: committed no edits
+    desk: cy holds @1
+    desk: committed @1
+    desk: cy holds no edits
+    """
+  scenarios.run(main.main, autostart: false, () => {
+    write_file("plant/notes.txt", "shift notes\n")
+    write_file("plant/records", "old permits\n")
+    expect run_command("plant init") == ready
+    expect run_command("plant run", input: script) == CommandResult { stdout: "{replies}\n" }
+    expect run_command("plant init") == ready
+    expect run_command("plant history permit") == CommandResult {
+      stdout: "@1 by ann: set permit \"draft\"\n  held by ann, bob, ann, cy\n  committed by cy from desk\n",
+    }
   })
 }
