@@ -298,3 +298,38 @@ test "entries that can't be filed stay on record, and are filed later" {
     expect reopened.numbers_on_record() == List.filled_by(4 * (round + 1), at => at + 1)
   }
 }
+
+// This makes every file that a store has in ordinary use.
+fn work_until_filed(take storage: Storage) {
+  storage.log.set_checkpoint_size(1)
+  storage.act(:begin)
+  for _ in 0..4 { storage.commit_one() }
+  expect storage.numbers_on_record() == [1, 2, 3, 4]
+}
+
+test "a new store changes no file that was in its folder, whatever its name" (text: Text) {
+  work_until_filed(create("sample"))
+  taken = io.list_names("sample")
+  names = taken + ["notes.txt", "records"]
+  name = names[each(0..names.size)]
+  notes = "notes: {text}"
+  Fs.write_file("plant/{name}", notes)
+
+  if taken.has(name) {
+    expect create("plant") fails error.Error { .. }
+    expect io.list_names("plant") == [name]
+  } else {
+    work_until_filed(create("plant"))
+  }
+
+  expect io.read_text("plant/{name}") == notes
+}
+
+// An earlier build's `init` accepted such a folder.
+test "a store that has filed nothing changes no `record` that it didn't write" (text: Text) {
+  storage = create("plant")
+  notes = "notes: {text}".repeat(each(1, 1000))
+  Fs.write_file("plant/record", notes)
+  work_until_filed(storage)
+  expect io.read("plant/record") == notes.bytes
+}
