@@ -60,5 +60,7 @@
 - Nor is a store opened if its file `record` is missing or too short. Other damage to that file only
   stops `history`, `stale` and `get --at`, with exit code 3. Only a backup mends either.
 - A step succeeds, with a warning, even if that file can't be written. The log keeps the entries.
+- A store that has filed nothing yet leaves a `record` that it didn't write alone. It warns whenever it
+  tries to file, and the log keeps the entries until that file is moved away.
 - Lost steps go unnoticed if they weren't counted: the count may miss the newest ones after a crash,
   and an earlier build's store has none until its next step. So copy the whole folder.

@@ -5,10 +5,11 @@
 // short, and is cut off before more is added.
 import bytes
 import crc
+import error
 import io
 import ./entries { Entry }
 
-const file_name = "record"
+pub const file_name = "record"
 
 // The part of the file that counts, from its start.
 pub data Extent { size: Size = 0, checksum: u32 = 0 }
@@ -38,12 +39,26 @@ pub fn add(folder: Path, filed: Extent, entries: [Entry]) -> Extent {
   for entry in entries { bytes.encode_to(entry, edit encoded) }
 
   file = io.open_to_write("{folder}/{file_name}")
+  if filed.size == 0 and not is_torn_copy(file, encoded) {
+    fail error.other("the file {file_name} holds something else, so move it out of the folder")
+  }
 
   // If a sync has failed, what it covered could be lost even after it's written again.
   file.resize(filed.size)
   file.write_at(filed.size, encoded)
   file.sync()
   Extent { size: filed.size + encoded.size, checksum: crc.crc32c(filed.checksum, encoded) }
+}
+
+// Whether the file has nothing but what a write of these bytes could have left, if it was cut
+// short.
+fn is_torn_copy(file: io.File, encoded: [u8]) -> Bool {
+  found = file.read_all(encoded.size) catch io.Error { reason: :too_large, .. } { return false }
+  for at, byte in found {
+    if byte != 0 and byte != encoded[at] { return false }
+  }
+
+  true
 }
 
 // Fails if the file is missing or has lost its end. Only `read` notices other damage.

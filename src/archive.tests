@@ -19,6 +19,20 @@ test "entries whose extent wasn't saved are ignored, and then replaced" {
   expect read(".", add(".", filed, texts(["log"]))) == texts(["permit", "log"])
 }
 
+test "a first filing that was cut short is made again, with any newer entries" {
+  lost = add(".", Extent {}, texts(["permit"]))
+  var torn = io.read("record")
+  at = each(0..=lost.size)
+  if each(false, true) {
+    torn.truncate(at)
+  } else {
+    for i in 0..at { torn[i] = 0 }
+  }
+
+  io.save("record", torn)
+  expect read(".", add(".", Extent {}, texts(["permit", "log"]))) == texts(["permit", "log"])
+}
+
 test "entries that are added again after a failed sync outlive a power cut" {
   filed = add(".", Extent {}, texts(["permit"]))
   long = [Entry.inherited("order", "x".repeat(10_000))]

@@ -6,7 +6,7 @@
 import error
 import io
 
-const file_name = "step_count"
+pub const file_name = "step_count"
 
 // The second half tells a count from what a torn write left.
 fn encode(count: u64) -> List<u8> { concat([count.le_bytes(), (~count).le_bytes()]) }

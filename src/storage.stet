@@ -78,13 +78,28 @@ fn recover(folder: Path) -> Storage {
 // Reads the store, and fails if it mustn't be opened. This has to come first, since opening a log
 // that has lost its end rewrites it, and the whole file would then be erased as the older one.
 fn inspect(folder: Path) -> State {
-  state = if has_log(folder) { read_log(folder) } else { State() }
+  if not has_log(folder) {
+    check_names_are_free(folder)
+    return State()
+  }
+
+  state = read_log(folder)
   step_count.check(folder, state.history.steps_made())
   archive.check(folder, state.ledger.filed)
   state
 }
 
 fn has_log(folder: Path) -> Bool { log_files.any(name => io.exists("{folder}/{name}")) }
+
+fn check_names_are_free(folder: Path) {
+  for name in [archive.file_name, step_count.file_name] {
+    if io.exists("{folder}/{name}") {
+      fail error.other(
+        "that folder has no log, but has a file called {name}, which a new store would write over. Move it elsewhere or choose another folder. If it's a lost store's, restore steps.0 and steps.1 instead"
+      )
+    }
+  }
+}
 
 fn read_log(folder: Path) -> State {
   // Opening a log takes a missing file for an empty one, but `wal.read` has to find both.

@@ -283,6 +283,10 @@ test "whatever fails, each committed edit is on record once, and no open one is"
   committed = made.filter(number => not store.open["pump"].work.edits.has(number))
   expect reopened.numbers_on_record() == committed
   expect Witness.numbers.all(number => committed.has(number))
+
+  // Nothing that the failures left in the file stops the rest from being filed.
+  var ledger = copy reopened.state.ledger
+  expect ledger.file("plant") succeeds
 }
 
 test "entries that can't be filed stay on record, and are filed later" {
