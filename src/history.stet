@@ -1,6 +1,7 @@
 // How each open transaction came to be: who began, split, joined, handed over or partly committed
 // it, or dropped edits from it.
 import bytes { Bytes }
+import cost
 import ./edits { Document, Number }
 import ./steps { Name, Step }
 
@@ -22,8 +23,16 @@ pub fn History.events_of(self, name: Str) -> [Event] { @events[name] }
 // Counts every step since the store was made, including those that leave no event.
 pub fn History.steps_made(self) -> Int { @last_serial }
 
+spec fn size_of_names(step: Step) -> Int {
+  step.transaction.size
+    + if step.action is :split(_, other, _) | :join(other) { other.size } else { 0 }
+}
+
 // Notes a step that the store has accepted.
-pub fn History.record(edit self, step: Step, take chosen: List<ChosenEdit>) {
+pub fn History.record(edit self, take step: Step, take chosen: List<ChosenEdit>) {
+  // Its work doesn't depend on how long any history is.
+  claim cost.steps() <= 100 + 10 * size_of_names(old step)
+
   @last_serial += 1
   name = step.transaction
   event = Event { serial: @last_serial, step, chosen }
