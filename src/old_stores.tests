@@ -16,6 +16,9 @@
 //
 // The build of commit 8c23f3d made old_stores/fourth/ in the same way, but on an empty store. It
 // has a drop on each side of its checkpoint.
+//
+// The build of commit fddbde5 made old_stores/fifth/ in that way too. In its checkpoint, each
+// transaction has its own copy of the history that it shares with others.
 import server/scenarios { CommandResult, run_command, write_file }
 import ./main
 
@@ -32,6 +35,8 @@ const record_looks: Str = embed "old_stores/third/look.txt"
 const record_replies: Str = embed "old_stores/third/look.out"
 const with_drops = embed "old_stores/fourth/dropped/"
 const drops_sheet: Str = embed "old_stores/fourth/sheet.out"
+const with_copied_histories = embed "old_stores/fifth/tangled/"
+const tangled_sheet: Str = embed "old_stores/fifth/sheet.out"
 
 fn with_old_store(files: [(Str, [u8])], scene: fn()) {
   scenarios.run(main.main, autostart: false, () => {
@@ -186,5 +191,12 @@ test "a record that an earlier build filed is unchanged" with scenarios {
 test "edits that an earlier build dropped stay dropped" with scenarios {
   with_old_store(with_drops, () => {
     expect run_command("plant sheet") == CommandResult { stdout: drops_sheet }
+  })
+}
+
+test "histories that an earlier build split and joined keep their lines, in order" with scenarios {
+  with_old_store(with_copied_histories, () => {
+    if each(false, true) { make_checkpoint() }
+    expect run_command("plant sheet") == CommandResult { stdout: tangled_sheet }
   })
 }
