@@ -42,6 +42,7 @@
   were used up stay used up. Its unused reads stand.
 - Once this build has made a step in a store, a build from before the record refuses to open it.
 - A build from before `drop` refuses to open a store that has a drop in its log or on its sheet.
+- Once this build has made a checkpoint in a store, every earlier build refuses to open it.
 - A transaction stays open when `commit-part`, `hand-over`, `split` or `drop` takes its last edit.
 - An abort doesn't undo the parts that were committed early.
 - A transaction's history leaves the sheet when it closes, and its name is then free. Edits' numbers

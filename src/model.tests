@@ -378,6 +378,7 @@ test "the store agrees with the model" (seed: u64) {
     if was_accepted { model.remember(step) }
     model.note_owners()
     if rng.below(20) == 0 {
+      state.prune_history()
       state = bytes.try_decode<State>(bytes.encode(state)) else panic("a checkpoint can't be read")
     }
 

@@ -84,6 +84,8 @@ pub fn State.apply(edit self, step: Step) {
   @ledger.record(step, committed)
 }
 
+pub fn State.prune_history(edit self) { @history.prune() }
+
 pub fn State.file_entries(edit self, folder: Path) { @ledger.file(folder) }
 
 // Returns those of the edits that the step picks out which are in its transaction.

@@ -177,6 +177,7 @@ pub fn Storage.apply(edit self, step: Step) {
       Log.line("handover: the step was saved, but the record will have to be filed later: {e}")
     }
 
+    @state.prune_history()
     put(bytes.encode(Record.checkpoint(@state)))
   })
 }

@@ -197,6 +197,17 @@ test "checkpoints keep the log short, and keep the open work" {
   expect open("plant").state == before
 }
 
+test "checkpoints leave out the history of closed transactions" {
+  var storage = create("plant")
+  storage.log.set_checkpoint_size(1)
+  for _ in 0..300 {
+    storage.act(:begin)
+    storage.act(:abort)
+  }
+
+  expect bytes_in("plant") < 1000
+}
+
 test "a store that's opened for each step makes checkpoints too" {
   var first = create("plant")
   first.act(:begin)
