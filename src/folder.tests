@@ -33,8 +33,14 @@ test "a log that was cut short can be put back, as the refusal says" with scenar
   })
 }
 
-// Commits an edit that takes the log past the size at which its entries are filed.
-const long_commit = "begin job\nset job log {"x".repeat(66_000)}\ncommit job"
+// Commits one edit. A second takes the log past the size at which its entries are filed.
+const commit_and_file = """
+  begin job
+  set job log quiet
+  commit-part job log
+  set job padding {"x".repeat(66_000)}
+  abort job
+  """
 
 fn name_is_taken(name: Str) -> CommandResult {
   CommandResult {
@@ -60,7 +66,7 @@ test "a store isn't made where it would write over my file" with scenarios {
 
 test "starting again doesn't erase a lost store's record" with scenarios {
   with_empty_store(() => {
-    run_as_ann("begin pump\nset pump permit issued\ncommit pump\n{long_commit}")
+    run_as_ann("begin pump\nset pump permit issued\ncommit pump\n{commit_and_file}")
     record = read_file_bytes("plant/record") else panic("the entries were filed")
     for name in ["steps.0", "steps.1", "step_count"] { remove_file("plant/{name}") }
     expect run_command("plant init") == name_is_taken("record")
@@ -106,6 +112,51 @@ test "other files don't stop `init`, and nor does a sound store" with scenarios 
     expect run_command("plant init") == ready
     expect run_command("plant history permit") == CommandResult {
       stdout: "@1 by ann: set permit \"draft\"\n  held by ann, bob, ann, cy\n  committed by cy from desk\n",
+    }
+  })
+}
+
+fn with_warning(stdout: Str) -> CommandResult {
+  CommandResult {
+    stdout,
+    stderr: "handover: warning: the file record is missing or damaged. The log keeps new entries until the whole file is put back\n",
+  }
+}
+
+test "work goes on without the record, which is whole once it's put back" with scenarios {
+  with_empty_store(() => {
+    run_as_ann(commit_and_file)
+    older = read_file_bytes("plant/record") else panic("the entries were filed")
+    run_as_ann("begin pump\nset pump permit draft\ncommit-part pump permit\n{commit_and_file}")
+    run_as_ann("set pump permit signed")
+    whole = read_file_bytes("plant/record") else panic("the entries were filed")
+    sheet = run_command("plant sheet").stdout
+
+    left: List<u8>? = each(none, some(copy older))
+    if left is some(contents) {
+      write_file("plant/record", contents)
+    } else {
+      remove_file("plant/record")
+    }
+
+    expect run_command("plant sheet") == with_warning(sheet)
+    expect run_command("plant init") == with_warning(ready.stdout)
+    expect run_command("plant --as ann hand-over pump --to bob --commit permit")
+      == with_warning("pump: committed @6\npump: bob holds no edits\n")
+    expect run_command("plant --as ann run", input: commit_and_file).exit_code == 0
+    expect run_command("plant get permit") == with_warning("signed\n")
+    for look in ["history permit", "stale", "get permit --at @6"] {
+      result = run_command("plant {look}")
+      expect result.exit_code == 3 and result.stdout == ""
+    }
+
+    expect read_file_bytes("plant/record") == left
+
+    write_file("plant/record", whole)
+    if each(false, true) { run_as_ann(commit_and_file) }
+    held = "  held by ann\n  committed by ann from pump\n"
+    expect run_command("plant history permit") == CommandResult {
+      stdout: "@3 by ann: set permit \"draft\"\n{held}@6 by ann: set permit \"signed\"\n{held}",
     }
   })
 }
