@@ -348,3 +348,47 @@ test "a store that has filed nothing changes no `record` that it didn't write" (
   work_until_filed(storage)
   expect io.read("plant/record") == notes.bytes
 }
+
+type Trouble = damaged(Damage, place: u16) | replaced | denied
+
+fn cause(trouble: Trouble) {
+  match trouble {
+    :damaged(kind, place) => damage("plant/record", kind, place)
+    :replaced => io.save("plant/record", "notes".repeat(10_000))
+    :denied => Disk.denied.push("plant/record")
+  }
+}
+
+// These commits are enough to bring on a checkpoint.
+fn Storage.commit_some(edit self) {
+  @log.set_checkpoint_size(1)
+  for _ in 0..@state.ledger.unfiled.size + 3 { @commit_one() }
+}
+
+test "no trouble with the record stops the work, changes the file or loses an entry" (
+  trouble: Trouble,
+) {
+  var storage = create("plant")
+  storage.act(:begin)
+  storage.commit_some()
+  whole = io.read("plant/record")
+
+  // It comes between two commands, or during a script.
+  cause(trouble)
+  troubled = copy Fs.files.get("plant/record")
+  if each(false, true) {
+    _ = take storage
+    storage = open("plant")
+  }
+
+  storage.commit_some()
+  expect Fs.files.get("plant/record") == troubled
+  expect storage.numbers_on_record() fails _
+
+  Disk.denied.clear()
+  io.save("plant/record", whole)
+  storage.commit_some()
+  expect storage.state.ledger.filed.size > whole.size
+  expect storage.numbers_on_record()
+    == List.filled_by(storage.state.store.last_number, at => at + 1)
+}
