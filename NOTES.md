@@ -27,6 +27,7 @@
 15. Once I'm told that an edit is dropped, it's never committed, even after a kill.
 16. A drop takes only the edits that I chose, and every edit that's left keeps its locks.
 17. A command that refuses to open my store, or to make one, changes no file that's in the folder.
+18. Trouble with `record` never keeps me from my open work, or loses a later commit's entry.
 
 ## Other rules
 - A step that meets a lock is refused at once, and names the holder. Nothing waits, so nothing deadlocks.
@@ -58,9 +59,7 @@
 - A step may be saved just before a kill, and never reported. The sheet shows whether it was.
 - A store that's damaged isn't opened, and nor is one whose log has fewer steps than its file
   step_count says. Removing that file accepts the loss.
-- Nor is a store opened if its file `record` is missing or too short. Other damage to that file only
-  stops `history`, `stale` and `get --at`, with exit code 3. Only a backup mends either.
-- A step succeeds, with a warning, even if that file can't be written. The log keeps the entries.
+- A step succeeds, with a warning, even if `record` can't be written. The log keeps the entries.
 - A store that has filed nothing yet leaves a `record` that it didn't write alone. It warns whenever it
   tries to file, and the log keeps the entries until that file is moved away.
 - Lost steps go unnoticed if they weren't counted: the count may miss the newest ones after a crash,

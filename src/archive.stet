@@ -2,7 +2,8 @@
 // most commands needn't read them.
 //
 // The caller saves how much of the file counts. Anything after that is from a run that was cut
-// short, and is cut off before more is added.
+// short, and is cut off before more is added. Nothing is added to a file that's damaged, since
+// putting the whole one back would lose it.
 import bytes
 import crc
 import error
@@ -14,10 +15,14 @@ pub const file_name = "record"
 // The part of the file that counts, from its start.
 pub data Extent { size: Size = 0, checksum: u32 = 0 }
 
+fn Extent.followed_by(self, more: [u8]) -> Extent {
+  Extent { size: @size + more.size, checksum: crc.crc32c(@checksum, more) }
+}
+
 pub type Unreadable = damaged | failed(io.Error)
 
 pub Unreadable is Shown {
-  fn text(self) -> Text {
+  fn text(self) -> LogLine {
     match self {
       :damaged => "the file {file_name} is missing or damaged"
       :failed(cause) => "{cause}"
@@ -25,8 +30,13 @@ pub Unreadable is Shown {
   }
 }
 
+// `left_as` saves a long script from reading the whole file each time that it adds to it.
+pub type Writer { folder: Path, left_as: io.Stat? }
+
+pub fn Writer.new(folder: Path) -> Writer { Writer { folder, left_as: none } }
+
 // Adds the entries after `filed`, and returns the new extent once they're on disk.
-pub fn add(folder: Path, filed: Extent, entries: [Entry]) -> Extent {
+pub fn Writer.add(edit self, filed: Extent, entries: [Entry]) -> Extent {
   claim if succeeds and not entries.is_empty() { io.File.sync returned _ }
   claim before io.File.sync(_) { io.File.write_at returned _ }
 
@@ -38,7 +48,8 @@ pub fn add(folder: Path, filed: Extent, entries: [Entry]) -> Extent {
   var encoded = List<u8>()
   for entry in entries { bytes.encode_to(entry, edit encoded) }
 
-  file = io.open_to_write("{folder}/{file_name}")
+  file = io.open_to_write("{@folder}/{file_name}", create: filed.size == 0)
+  if @left_as != file.stat() and extent_of(file, filed.size) != filed { fail Unreadable.damaged }
   if filed.size == 0 and not is_torn_copy(file, encoded) {
     fail error.other("the file {file_name} holds something else, so move it out of the folder")
   }
@@ -47,7 +58,14 @@ pub fn add(folder: Path, filed: Extent, entries: [Entry]) -> Extent {
   file.resize(filed.size)
   file.write_at(filed.size, encoded)
   file.sync()
-  Extent { size: filed.size + encoded.size, checksum: crc.crc32c(filed.checksum, encoded) }
+  @left_as = file.stat()
+  filed.followed_by(encoded)
+}
+
+fn extent_of(file: io.File, max_bytes: Size) -> Extent {
+  var found = Extent {}
+  file.read_with(max_bytes: max_bytes, chunk => { found = found.followed_by(chunk) })
+  found
 }
 
 // Whether the file has nothing but what a write of these bytes could have left, if it was cut
@@ -61,7 +79,7 @@ fn is_torn_copy(file: io.File, encoded: [u8]) -> Bool {
   true
 }
 
-// Fails if the file is missing or has lost its end. Only `read` notices other damage.
+// Fails if the file is missing or has lost its end. It's quick, and notices no other damage.
 pub fn check(folder: Path, filed: Extent) {
   if filed.size == 0 { return }
   stat = io.stat("{folder}/{file_name}") catch e { fail Unreadable.failed(e) }

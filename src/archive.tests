@@ -2,6 +2,12 @@ import system { FakeDisk }
 
 with Fs, Disk, FileInfo, FileControl = FakeDisk.new()
 
+// Each call stands for a new run.
+fn add(folder: Path, filed: Extent, entries: [Entry]) -> Extent {
+  var writer = Writer(folder)
+  writer.add(filed, entries)
+}
+
 fn texts(documents: [Str]) -> List<Entry> {
   documents.map(document => Entry.inherited(document, "signed"))
 }

@@ -62,8 +62,9 @@ test "whatever fails, a handover that makes a checkpoint happens whole or not at
 
   // The new owner's name takes the log past the size at which it makes a checkpoint.
   line = "ann: hand-over pump --to {"b".repeat(66_000)} --commit isolation"
+  reads = views + ["plant history isolation"]
   with_day_shift(
-    () => check_all_or_nothing("plant run", input: line, reads: views, ignored_files: unsynced)
+    () => check_all_or_nothing("plant run", input: line, reads: reads, ignored_files: unsynced)
   )
 }
 

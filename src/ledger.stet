@@ -75,12 +75,12 @@ pub fn Ledger.record(edit self, step: Step, take committed: Edits) {
 }
 
 // Moves the unfiled entries to the archive.
-pub fn Ledger.file(edit self, folder: Path) {
+pub fn Ledger.file(edit self, edit writer: archive.Writer) {
   // They leave the state only once they're on disk.
   claim if fails { identical(self, old self) }
-  claim if succeeds { archive.add(folder, old @filed, old @unfiled) returned _ }
+  claim if succeeds { archive.Writer.add(_, old @filed, old @unfiled) returned _ }
 
-  @filed = archive.add(folder, @filed, @unfiled)
+  @filed = writer.add(@filed, @unfiled)
   @unfiled.clear()
 }
 

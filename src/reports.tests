@@ -75,9 +75,11 @@ test "a damaged record stops a script, even if the line has `try`" with scenario
     }
 
     write_file("plant/record", contents[..contents.size - 1])
-    expect run_command("plant sheet") == CommandResult {
+    expect run_command("plant run", input: "get permit\ntry history permit") == CommandResult {
       exit_code: 3,
-      stderr: "handover: can't open the store: the file record is missing or damaged\n",
+      stdout: "draft\n",
+      stderr: "handover: warning: the file record is missing or damaged. The log keeps new entries until the whole file is put back\n"
+        + "handover: line 2: can't read the record: the file record is missing or damaged\n",
     }
   })
 }

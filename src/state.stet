@@ -1,5 +1,6 @@
 // All that outlives a restart: the store, the history of its open transactions, and its record.
 import bytes { Bytes }
+import ./archive
 import ./edits { Document }
 import ./history { ChosenEdit, History }
 import ./ledger { Ledger, has_rising_numbers, is_entry_for }
@@ -86,7 +87,7 @@ pub fn State.apply(edit self, step: Step) {
 
 pub fn State.prune_history(edit self) { @history.prune() }
 
-pub fn State.file_entries(edit self, folder: Path) { @ledger.file(folder) }
+pub fn State.file_entries(edit self, edit writer: archive.Writer) { @ledger.file(edit writer) }
 
 // Returns those of the edits that the step picks out which are in its transaction.
 fn chosen_edits(store: Store, step: Step) -> List<ChosenEdit> {

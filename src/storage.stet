@@ -35,6 +35,7 @@ pub unique type Storage {
   pub readonly state: State,
   loaded: Paperwork?,  // The record, once a command has asked for it.
   folder: Path,
+  record_writer: archive.Writer,
   log: wal.BlockingLog,
   lock: io.Lock,
 }
@@ -72,7 +73,7 @@ fn recover(folder: Path) -> Storage {
   // The lock has kept others out, so these are the records that have just been replayed.
   var log = wal.open_blocking(folder, log_name, _ => true)
   log.set_checkpoint_size(checkpoint_bytes)
-  Storage { state, loaded: none, folder, log, lock }
+  Storage { state, loaded: none, folder, record_writer: archive.Writer(folder), log, lock }
 }
 
 // Reads the store, and fails if it mustn't be opened. This has to come first, since opening a log
@@ -85,7 +86,10 @@ fn inspect(folder: Path) -> State {
 
   state = read_log(folder)
   step_count.check(folder, state.history.steps_made())
-  archive.check(folder, state.ledger.filed)
+  archive.check(folder, state.ledger.filed) catch e {
+    Log.line("handover: warning: {e}. The log keeps new entries until the whole file is put back")
+  }
+
   state
 }
 
@@ -158,7 +162,7 @@ pub fn Storage.apply(edit self, step: Step) {
   claim before wal.BlockingLog.checkpoint_if_due(_, _) { wal.BlockingLog.append returned _ }
 
   // The archive is never ahead of the log.
-  claim before archive.add(_, _, _) { wal.BlockingLog.append returned _ }
+  claim before archive.Writer.add(_, _, _) { wal.BlockingLog.append returned _ }
 
   // A count that got ahead of the log would keep a sound store from opening.
   claim before step_count.note(_, _) { wal.BlockingLog.append returned _ }
@@ -173,7 +177,7 @@ pub fn Storage.apply(edit self, step: Step) {
   step_count.note(@folder, @state.history.steps_made())
   @log.checkpoint_if_due(put => {
     // Entries that can't be filed stay in the state, so the checkpoint keeps them.
-    @state.file_entries(@folder) catch e {
+    @state.file_entries(edit @record_writer) catch e {
       Log.line("handover: the step was saved, but the record will have to be filed later: {e}")
     }
 

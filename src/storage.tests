@@ -296,8 +296,8 @@ test "whatever fails, each committed edit is on record once, and no open one is"
   expect Witness.numbers.all(number => committed.has(number))
 
   // Nothing that the failures left in the file stops the rest from being filed.
-  var ledger = copy reopened.state.ledger
-  expect ledger.file("plant") succeeds
+  var ledger = copy reopened.state.ledger, writer = archive.Writer("plant")
+  expect ledger.file(edit writer) succeeds
 }
 
 test "entries that can't be filed stay on record, and are filed later" {
