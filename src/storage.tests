@@ -101,6 +101,7 @@ test "after damage to any one file, a store has all its work or isn't opened" (p
 }
 
 test "a refusal changes no file, so putting back the damaged ones mends the store" (place: u16) {
+  set_time_limit(120s)
   var storage = create("plant")
   storage.log.set_checkpoint_size(each(1, checkpoint_bytes))
   before = work_a_shift(storage)
