@@ -33,6 +33,16 @@ test "a log that was cut short can be put back, as the refusal says" with scenar
   })
 }
 
+test "the refusal of a damaged log names its files, and says what to do" with scenarios {
+  with_empty_store(() => {
+    remove_file("plant/steps.0")
+    expect run_command("plant list") == CommandResult {
+      exit_code: 3,
+      stderr: "handover: can't open the store: the journal is damaged, in steps.0 or steps.1. Keep both files unchanged, and restore a backup\n",
+    }
+  })
+}
+
 // Commits one edit. A second takes the log past the size at which its entries are filed.
 const commit_and_file = """
   begin job

@@ -109,8 +109,21 @@ fn read_log(folder: Path) -> State {
   // Opening a log takes a missing file for an empty one, but `wal.read` has to find both.
   missing = log_files.filter(name => not io.exists("{folder}/{name}"))
   _stand_ins = missing.map(name => StandIn("{folder}/{name}"))
-  var state = State()
-  wal.read(folder, log_name, record => replay(edit state, record))
+  var state = State(), was_replayed = true
+  wal.read(folder, log_name, record => {
+    was_replayed = replay(edit state, record)
+    was_replayed
+  }) catch e {
+    if e.cause is not :damaged or not was_replayed { fail e }
+
+    // For this, the library's message names no file and gives no advice.
+    fail error.failed(
+      "the journal is damaged, in steps.0 or steps.1. Keep both files unchanged, and restore a backup",
+      :damaged,
+      :store,
+    )
+  }
+
   state
 }
 
