@@ -60,6 +60,7 @@
 - A store that's damaged isn't opened, and nor is one whose log has fewer steps than its file
   step_count says. Removing that file accepts the loss.
 - A step succeeds, with a warning, even if `record` can't be written. The log keeps the entries.
+- A log whose files are both empty or missing counts as no log.
 - A store that has filed nothing yet leaves a `record` that it didn't write alone. It warns whenever it
   tries to file, and the log keeps the entries until that file is moved away.
 - Lost steps go unnoticed if they weren't counted: the count may miss the newest ones after a crash,

@@ -78,7 +78,11 @@ test "starting again doesn't erase a lost store's record" with scenarios {
   with_empty_store(() => {
     run_as_ann("begin pump\nset pump permit issued\ncommit pump\n{commit_and_file}")
     record = read_file_bytes("plant/record") else panic("the entries were filed")
-    for name in ["steps.0", "steps.1", "step_count"] { remove_file("plant/{name}") }
+    for path in ["plant/steps.0", "plant/steps.1"] {
+      if each(false, true) { write_file(path, "") } else { remove_file(path) }
+    }
+
+    remove_file("plant/step_count")
     expect run_command("plant init") == name_is_taken("record")
     expect read_file_bytes("plant/record") == record
   })

@@ -93,7 +93,10 @@ fn inspect(folder: Path) -> State {
   state
 }
 
-fn has_log(folder: Path) -> Bool { log_files.any(name => io.exists("{folder}/{name}")) }
+// Empty files don't count, since opening them would start a new store.
+fn has_log(folder: Path) -> Bool {
+  log_files.any(name => io.stat("{folder}/{name}") is some(found) and found.size > 0)
+}
 
 fn check_names_are_free(folder: Path) {
   for name in [archive.file_name, step_count.file_name] {
