@@ -1,11 +1,5 @@
 # Notes
 
-## Open questions
-- Should an edit be droppable once its result has been read? The ticket on `drop` makes no exception.
-  But a permit could then commit on an isolation that never does, and the record would say that it
-  had read another. Rules 1, 10 and 14 forbid that, so such a drop is refused, as below. Allowing it
-  would take a change to those rules, and a way for the record to show a read of a dropped edit.
-
 ## Rules that must always hold
 1. A part commits early only if it depends on nothing left uncommitted.
 2. When my split is refused, the extra edits that I'm told to add are enough, and all are needed.
