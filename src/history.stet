@@ -4,7 +4,6 @@
 // Every command replays the steps since the last checkpoint, so none may cost more as a history
 // grows. Each event is therefore kept once, with links back, and only the sheet has to list them.
 import bytes { Bytes }
-import cost
 import ./edits { Document, Number }
 import ./steps { Name, Step }
 
@@ -55,16 +54,8 @@ pub fn History.events_of(self, name: Str) -> List<read Event> {
 // Counts every step since the store was made, including those that leave no event.
 pub fn History.steps_made(self) -> Int { @last_serial }
 
-spec fn size_of_names(step: Step) -> Int {
-  step.transaction.size
-    + if step.action is :split(_, other, _) | :join(other) { other.size } else { 0 }
-}
-
 // Notes a step that the store has accepted.
-pub fn History.record(edit self, take step: Step, take chosen: List<ChosenEdit>) {
-  // Its work doesn't depend on how long any history is.
-  claim cost.steps() <= 100 + 10 * size_of_names(old step)
-
+pub fn History.record(edit self, step: Step, take chosen: List<ChosenEdit>) {
   @last_serial += 1
   match step.action {
     :read(_) | :release_reads | :change(_, _) | :old_write(_, _) => {}  // The edits show these.

@@ -35,14 +35,10 @@ fn History.act(edit self, transaction: Str, action: Action) {
   @record(Step { operator: "ann", transaction, action, at: Moment.epoch() }, [])
 }
 
-test "whatever jobs are repeated, a checkpoint only grows in proportion" (
-  first: Job,
-  rest: List<Job>,
-) {
-  routine = [first] + rest
+fn expect_in_proportion(routine: [Job], jobs: Int) {
   var history = History(), lines = 1
   history.act("desk", :begin)
-  for done in 0..200 {
+  for done in 0..jobs {
     for (name, action) in routine[done % routine.size].steps("job{done}") {
       history.act(name, action)
       if action is not :commit | :abort { lines += 1 }
@@ -51,4 +47,18 @@ test "whatever jobs are repeated, a checkpoint only grows in proportion" (
 
   expect history.events_of("desk").size == lines
   expect bytes.encode(history).size < 100 * history.steps_made()
+}
+
+test "whatever jobs are repeated, a checkpoint only grows in proportion" (
+  first: Job,
+  rest: List<Job>,
+) {
+  expect_in_proportion([first] + rest, 200)
+}
+
+// Each takes under a second. If a step went through the history, it would take minutes, which is
+// past a test's time limit.
+test "no kind of job slows down as the history grows" {
+  job = each(Job.all)
+  for jobs in [200, 100_000] { expect_in_proportion([job], jobs) }
 }
