@@ -3,6 +3,7 @@ import server/scenarios {
   check_all_or_nothing, check_concurrent, power_loss, run_command, set_disk_fault,
 }
 import ./main
+import ./plant { reply_to, reply_to_script }
 
 const day_shift = """
   ann: begin pump
@@ -35,8 +36,8 @@ fn main_at_one_time() -> u8 {
 
 fn with_day_shift(scene: fn()) {
   scenarios.run(main_at_one_time, autostart: false, () => {
-    expect run_command("plant init").exit_code == 0
-    expect run_command("plant run", input: day_shift).exit_code == 0
+    _ = reply_to("init")
+    _ = reply_to_script(day_shift)
     scene()
   })
 }

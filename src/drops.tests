@@ -1,25 +1,11 @@
 // Dropping a mistaken edit. These run the real main, and each command is a restart.
 import server/scenarios { CommandResult, move_clock, power_loss, run_command }
-import ./main
-
-fn with_empty_store(scene: fn()) {
-  scenarios.run(main.main, autostart: false, () => {
-    expect run_command("plant init") == CommandResult { stdout: "the store is ready\n" }
-    scene()
-  })
-}
-
-// Runs a script that has to get to its end.
-fn replies_to(script: Str) -> Text {
-  result = run_command("plant run", input: script)
-  expect result.exit_code == 0 and result.stderr == ""
-  result.stdout.trim_suffix("\n")
-}
+import ./plant { reply_to_script, with_empty_store }
 
 test "slips are dropped through a day's work, and none goes on record" with scenarios {
   with_empty_store(() => {
     // A log entry is typed over the isolation.
-    var replies = replies_to("""
+    var replies = reply_to_script("""
       ann: begin pump
       ann: set pump isolation "breaker open"
       ann: read pump isolation
@@ -41,7 +27,7 @@ test "slips are dropped through a day's work, and none goes on record" with scen
       == CommandResult { stdout: "pump: dropped @4\npump: ann holds @1 @2 @3\n" }
 
     // The slip leaves no trace. Edits are chosen as for commit-part, whoever made them.
-    replies = replies_to("""
+    replies = reply_to_script("""
       ann: read pump isolation
       ann: release pump
       ann: hand-over pump --to bob --commit isolation --commit permit
@@ -75,7 +61,7 @@ test "slips are dropped through a day's work, and none goes on record" with scen
       """
 
     // Just the locks that only the dropped edit needed are freed.
-    replies = replies_to("""
+    replies = reply_to_script("""
       bob: read pump isolation drawing
       bob: delete pump permit
       bob: release pump
@@ -109,7 +95,7 @@ test "slips are dropped through a day's work, and none goes on record" with scen
       """
 
     // An older edit can go, and the read that a dropped edit ended stays ended.
-    replies = replies_to("""
+    replies = reply_to_script("""
       cy: set fan permit "wrong form"
       cy: set fan log "belt fited"
       cy: set fan log "belt fitted"
@@ -128,7 +114,7 @@ test "slips are dropped through a day's work, and none goes on record" with scen
       """
 
     // Only what's left is committed.
-    replies = replies_to("""
+    replies = reply_to_script("""
       cy: commit fan
       bob: commit pump
       history log
@@ -161,7 +147,7 @@ test "slips are dropped through a day's work, and none goes on record" with scen
 test "a drop needs an operator and an edit, and never takes extras" with scenarios {
   command = each("--as bob drop pump", "drop pump @1", "--as bob drop pump @1 --with-extras")
   with_empty_store(() => {
-    _ = replies_to("bob: begin pump\nbob: set pump log quiet")
+    _ = reply_to_script("bob: begin pump\nbob: set pump log quiet")
     result = run_command("plant {command}")
     expect result.exit_code == 2 and result.stdout == ""
   })
@@ -170,7 +156,7 @@ test "a drop needs an operator and an edit, and never takes extras" with scenari
 test "a permit never commits on a dropped isolation, and its record names the one that was read"
     with scenarios {
   with_empty_store(() => {
-    replies = replies_to("""
+    replies = reply_to_script("""
       ann: begin pump
       ann: set pump isolation "breaker 1"
       ann: set pump isolation "breaker 2"
@@ -213,14 +199,15 @@ const filler = "di: begin filler\ndi: read filler {"x".repeat(66_000)}\ndi: abor
 
 test "a drop, its time and its used number outlive a checkpoint and a power cut" with scenarios {
   with_empty_store(() => {
-    _ = replies_to("ann: begin pump\nann: set pump log quiet")
+    _ = reply_to_script("ann: begin pump\nann: set pump log quiet")
     move_clock(8h)
-    _ = replies_to("ann: drop pump log")
+    _ = reply_to_script("ann: drop pump log")
     move_clock(24h)
-    _ = replies_to(each("", filler))
+    _ = reply_to_script(each("", filler))
     power_loss()
-    expect replies_to("sheet").ends_with("2027-03-01 17:00 UTC  ann dropped @1 (log) from pump")
-    expect replies_to("ann: set pump tag hung\nann: commit pump")
+    expect reply_to_script("sheet")
+      .ends_with("2027-03-01 17:00 UTC  ann dropped @1 (log) from pump")
+    expect reply_to_script("ann: set pump tag hung\nann: commit pump")
       == "pump: @2 set tag \"hung\"\npump: committed @2 and closed"
   })
 }

@@ -3,25 +3,13 @@ import server/scenarios {
   CommandResult, read_file, read_file_bytes, remove_file, run_command, write_file,
 }
 import ./main
-
-const ready = CommandResult { stdout: "the store is ready\n" }
-
-fn with_empty_store(scene: fn()) {
-  scenarios.run(main.main, autostart: false, () => {
-    expect run_command("plant init") == ready
-    scene()
-  })
-}
-
-fn run_as_ann(script: Str) {
-  result = run_command("plant --as ann run", input: script)
-  expect result.exit_code == 0 and result.stderr == ""
-}
+import ./plant { ready, reply_to_script, with_empty_store }
 
 test "a log that was cut short can be put back, as the refusal says" with scenarios {
   permits: List<Text> = List.filled_by(20, at => "permit/{at + 1}").sorted()
   with_empty_store(() => {
-    run_as_ann("begin pump\n{permits.map(each => "set pump {each} issued\n").join("")}commit pump")
+    edits = permits.map(each => "ann: set pump {each} issued\n").join("")
+    _ = reply_to_script("ann: begin pump\n{edits}ann: commit pump")
     whole = read_file_bytes("plant/steps.0") else panic("a log starts in this file")
     write_file("plant/steps.0", whole[..1000])
     refusal = run_command("plant list")
@@ -45,11 +33,11 @@ test "the refusal of a damaged log names its files, and says what to do" with sc
 
 // Commits one edit. A second takes the log past the size at which its entries are filed.
 const commit_and_file = """
-  begin job
-  set job log quiet
-  commit-part job log
-  set job padding {"x".repeat(66_000)}
-  abort job
+  ann: begin job
+  ann: set job log quiet
+  ann: commit-part job log
+  ann: set job padding {"x".repeat(66_000)}
+  ann: abort job
   """
 
 fn name_is_taken(name: Str) -> CommandResult {
@@ -76,7 +64,9 @@ test "a store isn't made where it would write over my file" with scenarios {
 
 test "starting again doesn't erase a lost store's record" with scenarios {
   with_empty_store(() => {
-    run_as_ann("begin pump\nset pump permit issued\ncommit pump\n{commit_and_file}")
+    _ = reply_to_script(
+      "ann: begin pump\nann: set pump permit issued\nann: commit pump\n{commit_and_file}"
+    )
     record = read_file_bytes("plant/record") else panic("the entries were filed")
     for path in ["plant/steps.0", "plant/steps.1"] {
       if each(false, true) { write_file(path, "") } else { remove_file(path) }
@@ -139,10 +129,12 @@ fn with_warning(stdout: Str) -> CommandResult {
 
 test "work goes on without the record, which is whole once it's put back" with scenarios {
   with_empty_store(() => {
-    run_as_ann(commit_and_file)
+    _ = reply_to_script(commit_and_file)
     older = read_file_bytes("plant/record") else panic("the entries were filed")
-    run_as_ann("begin pump\nset pump permit draft\ncommit-part pump permit\n{commit_and_file}")
-    run_as_ann("set pump permit signed")
+    _ = reply_to_script(
+      "ann: begin pump\nann: set pump permit draft\nann: commit-part pump permit\n{commit_and_file}"
+    )
+    _ = reply_to_script("ann: set pump permit signed")
     whole = read_file_bytes("plant/record") else panic("the entries were filed")
     sheet = run_command("plant sheet").stdout
 
@@ -157,7 +149,7 @@ test "work goes on without the record, which is whole once it's put back" with s
     expect run_command("plant init") == with_warning(ready.stdout)
     expect run_command("plant --as ann hand-over pump --to bob --commit permit")
       == with_warning("pump: committed @6\npump: bob holds no edits\n")
-    expect run_command("plant --as ann run", input: commit_and_file).exit_code == 0
+    expect run_command("plant run", input: commit_and_file).exit_code == 0
     expect run_command("plant get permit") == with_warning("signed\n")
     for look in ["history permit", "stale", "get permit --at @6"] {
       result = run_command("plant {look}")
@@ -167,7 +159,7 @@ test "work goes on without the record, which is whole once it's put back" with s
     expect read_file_bytes("plant/record") == left
 
     write_file("plant/record", whole)
-    if each(false, true) { run_as_ann(commit_and_file) }
+    if each(false, true) { _ = reply_to_script(commit_and_file) }
     held = "  held by ann\n  committed by ann from pump\n"
     expect run_command("plant history permit") == CommandResult {
       stdout: "@3 by ann: set permit \"draft\"\n{held}@6 by ann: set permit \"signed\"\n{held}",

@@ -3,29 +3,18 @@ import server/scenarios {
   CommandResult, move_clock, power_loss, read_file_bytes, run_command, set_disk_fault,
   start_command, write_file,
 }
-
-// Runs a command that has to succeed, and returns what it printed.
-fn reply(arguments: Str) -> Text {
-  result = run_command("plant {arguments}")
-  expect result.exit_code == 0 and result.stderr == ""
-  result.stdout.trim_suffix("\n")
-}
-
-fn refused(reason: Str) -> CommandResult {
-  CommandResult { exit_code: 1, stderr: "handover: refused: {reason}\n" }
-}
+import ./plant { refused, reply_to, with_empty_store }
 
 // Ann's "pump" has an isolation (@1), a permit that read it (@2) and an order (@3).
 fn with_day_shift(scene: fn()) {
-  scenarios.run(main, autostart: false, () => {
-    expect reply("init") == "the store is ready"
-    expect reply("--as ann begin pump") == "pump: begun"
-    expect reply("--as ann set pump isolation open") == `pump: @1 set isolation "open"`
-    expect reply("--as ann read pump isolation rules")
+  with_empty_store(() => {
+    expect reply_to("--as ann begin pump") == "pump: begun"
+    expect reply_to("--as ann set pump isolation open") == `pump: @1 set isolation "open"`
+    expect reply_to("--as ann read pump isolation rules")
       == "pump: isolation is \"open\"\npump: rules doesn't exist"
-    expect reply("--as ann set pump permit draft") == `pump: @2 set permit "draft"`
-    _ = reply("--as ann release pump")
-    expect reply("--as ann set pump order 'new seal'") == `pump: @3 set order "new seal"`
+    expect reply_to("--as ann set pump permit draft") == `pump: @2 set permit "draft"`
+    _ = reply_to("--as ann release pump")
+    expect reply_to("--as ann set pump order 'new seal'") == `pump: @3 set order "new seal"`
     scene()
   })
 }
@@ -34,34 +23,34 @@ test "open work outlives a power cut, and then commits" with scenarios {
   with_day_shift(() => {
     power_loss()
     expect run_command("plant get order") == refused("no document called order has been committed")
-    expect reply("--as ann delete pump permit") == "pump: @4 delete permit"
-    expect reply("--as ann commit pump") == "pump: committed @1 @2 @3 @4 and closed"
-    expect reply("get order") == "new seal"
-    expect reply("list") == "isolation \"open\"\norder \"new seal\""
-    expect reply("sheet").ends_with("No work is open.")
+    expect reply_to("--as ann delete pump permit") == "pump: @4 delete permit"
+    expect reply_to("--as ann commit pump") == "pump: committed @1 @2 @3 @4 and closed"
+    expect reply_to("get order") == "new seal"
+    expect reply_to("list") == "isolation \"open\"\norder \"new seal\""
+    expect reply_to("sheet").ends_with("No work is open.")
   })
 }
 
 test "locks last until they're released or aborted" with scenarios {
   with_day_shift(() => {
-    _ = reply("--as bob begin fan")
-    _ = reply("--as ann read pump log")
+    _ = reply_to("--as bob begin fan")
+    _ = reply_to("--as ann read pump log")
     expect run_command("plant --as bob set fan log quiet")
       == refused("log is locked by pump, which belongs to ann")
-    expect reply("--as ann release pump") == "pump: released its standing reads"
-    _ = reply("--as bob set fan log quiet")
+    expect reply_to("--as ann release pump") == "pump: released its standing reads"
+    _ = reply_to("--as bob set fan log quiet")
     expect run_command("plant --as bob abort pump") == refused("pump belongs to ann")
-    expect reply("--as ann abort pump") == "pump: dropped @1 @2 @3 and closed"
-    expect reply("--as bob read fan permit") == "fan: permit doesn't exist"
+    expect reply_to("--as ann abort pump") == "pump: dropped @1 @2 @3 and closed"
+    expect reply_to("--as bob read fan permit") == "fan: permit doesn't exist"
   })
 }
 
 test "every document that a command reads is locked, and goes with the next edit" with scenarios {
   with_day_shift(() => {
-    _ = reply("--as bob begin fan")
-    _ = reply("--as ann read pump log order tags")
-    _ = reply("--as ann set pump report done")
-    _ = reply("--as ann release pump")
+    _ = reply_to("--as bob begin fan")
+    _ = reply_to("--as ann read pump log order tags")
+    _ = reply_to("--as ann set pump report done")
+    _ = reply_to("--as ann release pump")
     for document in ["log", "tags"] {
       expect run_command("plant --as bob set fan {document} x")
         == refused("{document} is locked by pump, which belongs to ann")
@@ -75,16 +64,16 @@ test "every document that a command reads is locked, and goes with the next edit
 test "a text is committed exactly as it was given" with scenarios {
   text = each("", " padded ", "two\r\nlines\n", "--help", "\"Zoe\u{308}\" \\ #7")
   with_day_shift(() => {
-    _ = reply("--as ann set pump order -- '{text}'")
-    _ = reply("--as ann commit pump")
+    _ = reply_to("--as ann set pump order -- '{text}'")
+    _ = reply_to("--as ann commit pump")
     expect run_command("plant get order") == CommandResult { stdout: "{text}\n" }
   })
 }
 
 test "a text that was pasted from a word processor is shown as it's stored" with scenarios {
   with_day_shift(() => {
-    _ = reply("--as ann set pump log 'valve 3\u{2028}shut'")
-    expect reply("--as ann read pump log") == `pump: log is "valve 3\u2028shut"`
+    _ = reply_to("--as ann set pump log 'valve 3\u{2028}shut'")
+    expect reply_to("--as ann read pump log") == `pump: log is "valve 3\u2028shut"`
   })
 }
 
@@ -104,12 +93,12 @@ test "no command lets another operator change my work" with scenarios {
     "abort pump",
   )
   with_day_shift(() => {
-    _ = reply("--as bob begin fan")
-    before = reply("sheet")
+    _ = reply_to("--as bob begin fan")
+    before = reply_to("sheet")
     expect run_command("plant --as bob {command}") == refused("pump belongs to ann")
     expect run_command("plant --as ann run", input: "try bob: {command}")
       == CommandResult { stdout: "refused: pump belongs to ann\n" }
-    expect reply("sheet") == before
+    expect reply_to("sheet") == before
   })
 }
 
@@ -119,16 +108,16 @@ test "names are compared exactly" with scenarios {
     expect run_command("plant run", input: "try Ann: abort pump").stdout
       == "refused: pump belongs to ann\n"
     expect run_command("plant --as ann abort Pump") == refused("no transaction called Pump is open")
-    expect reply("--as ann read pump Permit") == "pump: Permit doesn't exist"
+    expect reply_to("--as ann read pump Permit") == "pump: Permit doesn't exist"
   })
 }
 
 test "the history has the time of each step, and not of its replay" with scenarios {
   with_day_shift(() => {
     move_clock(8h)
-    _ = reply("--as ann hand-over pump --to bob")
+    _ = reply_to("--as ann hand-over pump --to bob")
     move_clock(24h)
-    expect reply("sheet").ends_with(
+    expect reply_to("sheet").ends_with(
       "2027-03-01 09:00 UTC  ann began pump\n    2027-03-01 17:00 UTC  ann handed pump to bob"
     )
   })
@@ -149,7 +138,7 @@ test "a wrong command exits with 2, and a missing store with 3" with scenarios {
 
 test "a log that has lost its end doesn't give work back to its last owner" with scenarios {
   with_day_shift(() => {
-    _ = reply("--as ann hand-over pump --to bob --commit order")
+    _ = reply_to("--as ann hand-over pump --to bob --commit order")
     for path in ["plant/steps.0", "plant/steps.1"] {
       contents = read_file_bytes(path) else panic("a log has two files")
       if contents.find_bytes("bob") is some(at) { write_file(path, contents[..at]) }
@@ -167,9 +156,10 @@ test "a handover is refused with a suggestion, which can be taken" with scenario
     hand_over = "--as ann hand-over pump --to bob --commit permit"
     expect run_command("plant {hand_over}")
       == refused("@1 must go with this part\n  @2 read isolation as @1 left it")
-    expect reply("{hand_over} --with-extras") == "pump: committed @1 @2\npump: bob holds @3"
-    expect reply("--as bob commit-part pump @3") == "pump: committed @3\npump: bob holds no edits"
-    expect reply("list").lines().size == 3
+    expect reply_to("{hand_over} --with-extras") == "pump: committed @1 @2\npump: bob holds @3"
+    expect reply_to("--as bob commit-part pump @3")
+      == "pump: committed @3\npump: bob holds no edits"
+    expect reply_to("list").lines().size == 3
   })
 }
 
@@ -177,31 +167,31 @@ test "work is split off and joined again" with scenarios {
   with_day_shift(() => {
     expect run_command("plant --as ann split pump @1 --into safety")
       == refused("@2 must go with this part\n  @2 read isolation as @1 left it")
-    expect reply("--as ann split pump @1 --into safety --with-extras")
+    expect reply_to("--as ann split pump @1 --into safety --with-extras")
       == "safety: ann holds @1 @2\npump: ann holds @3"
-    expect reply("--as ann join pump safety") == "pump: ann holds @1 @2 @3"
-    expect reply("--as ann split pump order --into seal --to cy")
+    expect reply_to("--as ann join pump safety") == "pump: ann holds @1 @2 @3"
+    expect reply_to("--as ann split pump order --into seal --to cy")
       == "seal: cy holds @3\npump: ann holds @1 @2"
   })
 }
 
 test "a document's name chooses every edit to it" with scenarios {
   with_day_shift(() => {
-    _ = reply("--as ann set pump permit signed")
-    expect reply("check pump isolation permit") == "pump: @1 @2 @4 can commit early"
-    expect reply("--as ann hand-over pump --to bob --commit isolation --commit permit")
+    _ = reply_to("--as ann set pump permit signed")
+    expect reply_to("check pump isolation permit") == "pump: @1 @2 @4 can commit early"
+    expect reply_to("--as ann hand-over pump --to bob --commit isolation --commit permit")
       == "pump: committed @1 @2 @4\npump: bob holds @3"
-    expect reply("get permit") == "signed"
+    expect reply_to("get permit") == "signed"
   })
 }
 
 test "a number chooses one edit, and the extras of a commit are only earlier ones" with scenarios {
   command = each("commit-part pump @2", "hand-over pump --to ann --commit @2")
   with_day_shift(() => {
-    _ = reply("--as ann set pump permit signed")
-    expect reply("--as ann {command} --with-extras")
+    _ = reply_to("--as ann set pump permit signed")
+    expect reply_to("--as ann {command} --with-extras")
       == "pump: committed @1 @2\npump: ann holds @3 @4"
-    expect reply("get permit") == "draft"
+    expect reply_to("get permit") == "draft"
   })
 }
 
@@ -228,19 +218,19 @@ test "a choice has to name an edit of the transaction" with scenarios {
       expect run_command("plant --as ann commit-part pump {choice}").exit_code == 2
     }
 
-    expect reply("list") == ""
+    expect reply_to("list") == ""
   })
 }
 
 test "a check gives the verdict and changes nothing" with scenarios {
   with_day_shift(() => {
-    before = reply("sheet")
-    expect reply("check pump isolation") == "pump: @1 can commit early"
-    expect reply("check pump order --split") == "pump: @3 can be split off"
+    before = reply_to("sheet")
+    expect reply_to("check pump isolation") == "pump: @1 can commit early"
+    expect reply_to("check pump order --split") == "pump: @3 can be split off"
     expect run_command("plant check pump isolation --split")
       == refused("@2 must go with this part\n  @2 read isolation as @1 left it")
     expect run_command("plant check fan @1") == refused("no transaction called fan is open")
-    expect reply("sheet") == before
+    expect reply_to("sheet") == before
   })
 }
 
@@ -253,7 +243,7 @@ test "a script stops at a refusal, unless the line has `try`" with scenarios {
       stderr: "handover: line 3: refused: pump belongs to ann\n",
     }
 
-    expect reply("check pump @1 @2") == "pump: @1 @2 can commit early"
+    expect reply_to("check pump @1 @2") == "pump: @1 @2 can commit early"
   })
 }
 
@@ -263,15 +253,15 @@ test "a script with a mistake doesn't start" with scenarios {
       == CommandResult { exit_code: 2, stderr: "handover: line 2: unknown command dance\n" }
     expect run_command("plant run", input: concat(["ann: commit pump\nget ", [0xff]]))
       == CommandResult { exit_code: 2, stderr: "handover: the script isn't UTF-8\n" }
-    expect reply("list") == ""
+    expect reply_to("list") == ""
   })
 }
 
 test "a comment after a command doesn't lock its words" with scenarios {
   with_day_shift(() => {
-    before = reply("sheet")
+    before = reply_to("sheet")
     result = run_command("plant run", input: "ann: read pump order # but not the log")
-    expect reply("sheet") == before
+    expect reply_to("sheet") == before
     expect result == CommandResult {
       exit_code: 2,
       stderr: "handover: line 1: a comment needs its own line, and a word that begins with # needs quotes\n",
@@ -283,7 +273,7 @@ test "two scripts with byte-order marks can be run as one" with scenarios {
   with_day_shift(() => {
     joined = "\u{feff}ann: commit pump\r\n" + "\u{feff}bob: begin fan\r\n"
     expect run_command("plant run", input: joined).exit_code == 0
-    expect reply("--as bob set fan tag hung") == `fan: @4 set tag "hung"`
+    expect reply_to("--as bob set fan tag hung") == `fan: @4 set tag "hung"`
   })
 }
 
@@ -296,14 +286,14 @@ table BadDisk | fault: scenarios.DiskFault | verdict: Str {
 test "a script stops at a failed disk, even if the line has `try`" with scenarios {
   disk = each(BadDisk.all)
   with_day_shift(() => {
-    before = reply("sheet")
+    before = reply_to("sheet")
     set_disk_fault(disk.fault)
     result = run_command("plant run", input: "try ann: hand-over pump --to bob\nsheet")
     expect result.exit_code == 3 and result.stdout == ""
     expect result.stderr.starts_with("handover: line 1: {disk.verdict}: ")
 
     set_disk_fault(:ok)
-    expect reply("sheet") == before
+    expect reply_to("sheet") == before
   })
 }
 
@@ -315,7 +305,7 @@ test "a script stops when a reply is lost, even if the line has `try`" with scen
     process.close_input()
     expect process.wait_for_exit(5s) == 3
     expect process.stderr().starts_with("handover: line 1: the command ran, but its reply was lost")
-    expect reply("list") == `order "new seal"`
-    expect reply("check pump @1 @2") == "pump: @1 @2 can commit early"
+    expect reply_to("list") == `order "new seal"`
+    expect reply_to("check pump @1 @2") == "pump: @1 @2 can commit early"
   })
 }

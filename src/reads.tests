@@ -1,56 +1,38 @@
 // One reading stands behind several edits. These run the real main, and each command is a restart.
 import server/scenarios { CommandResult, run_command }
-import ./main
-
-fn with_empty_store(scene: fn()) {
-  scenarios.run(main.main, autostart: false, () => {
-    expect run_command("plant init") == CommandResult { stdout: "the store is ready\n" }
-    scene()
-  })
-}
-
-fn ann_runs(commands: [Str]) {
-  for command in commands {
-    expect run_command("plant --as ann {command}").exit_code == 0
-  }
-}
+import ./plant { refused, reply_to, reply_to_script, with_empty_store }
 
 test "a second permit can't commit ahead of the isolation that was read for both" with scenarios {
   with_empty_store(() => {
-    ann_runs(["begin pump", "set pump isolation 'breaker open'", "read pump isolation"])
-    ann_runs(["set pump permit/7 'fit seal'", "set pump permit/8 'fit bearing'"])
+    _ = reply_to("--as ann begin pump")
+    _ = reply_to("--as ann set pump isolation 'breaker open'")
+    _ = reply_to("--as ann read pump isolation")
+    _ = reply_to("--as ann set pump permit/7 'fit seal'")
+    _ = reply_to("--as ann set pump permit/8 'fit bearing'")
     expect run_command("plant --as ann hand-over pump --to bob --commit permit/8")
-      == CommandResult {
-        exit_code: 1,
-        stderr: "handover: refused: @1 must go with this part\n  @3 read isolation as @1 left it\n",
-      }
+      == refused("@1 must go with this part\n  @3 read isolation as @1 left it")
   })
 }
 
 test "an isolation can't be changed under the second permit that it was read for" with scenarios {
   with_empty_store(() => {
-    ann_runs(["begin pump", "set pump isolation 'breaker open'", "commit-part pump isolation"])
-    ann_runs(["read pump isolation", "set pump permit/7 seal", "set pump permit/8 bearing"])
-    ann_runs(["hand-over pump --to bob --commit permit/7"])
-    expect run_command("plant --as cy begin restore").exit_code == 0
-    expect run_command("plant --as cy set restore isolation 'breaker closed'") == CommandResult {
-      exit_code: 1,
-      stderr: "handover: refused: isolation is locked by pump, which belongs to bob\n",
-    }
+    _ = reply_to("--as ann begin pump")
+    _ = reply_to("--as ann set pump isolation 'breaker open'")
+    _ = reply_to("--as ann commit-part pump isolation")
+    _ = reply_to("--as ann read pump isolation")
+    _ = reply_to("--as ann set pump permit/7 seal")
+    _ = reply_to("--as ann set pump permit/8 bearing")
+    _ = reply_to("--as ann hand-over pump --to bob --commit permit/7")
+    _ = reply_to("--as cy begin restore")
+    expect run_command("plant --as cy set restore isolation 'breaker closed'")
+      == refused("isolation is locked by pump, which belongs to bob")
   })
-}
-
-// Runs a script that has to get to its end.
-fn replies_to(script: Str) -> Text {
-  result = run_command("plant run", input: script)
-  expect result.exit_code == 0 and result.stderr == ""
-  result.stdout.trim_suffix("\n")
 }
 
 test "reads stand through a day's work, until they're released or rewritten" with scenarios {
   with_empty_store(() => {
     // Two permits rest on an isolation that's still open.
-    var replies = replies_to("""
+    var replies = reply_to_script("""
       ann: begin pump
       ann: set pump isolation "breaker open"
       ann: read pump isolation
@@ -64,11 +46,11 @@ test "reads stand through a day's work, until they're released or rewritten" wit
       pump: @2 set permit/7 "fit seal"
       pump: @3 set permit/8 "fit bearing"
       """
-    refused = run_command("plant --as ann hand-over pump --to bob --commit permit/8")
-    expect refused.exit_code == 1 and refused.stdout == "" and refused.stderr.contains("@1")
+    refusal = run_command("plant --as ann hand-over pump --to bob --commit permit/8")
+    expect refusal.exit_code == 1 and refusal.stdout == "" and refusal.stderr.contains("@1")
 
     // The read stops a split, goes with a handover and ends at a release.
-    replies = replies_to("""
+    replies = reply_to_script("""
       try ann: split pump @1 --into other --with-extras
       ann: hand-over pump --to bob
       bob: set pump permit/9 "fit guard"
@@ -95,7 +77,7 @@ test "reads stand through a day's work, until they're released or rewritten" wit
       """
 
     // An edit keeps its read's lock after a release.
-    replies = replies_to("""
+    replies = reply_to_script("""
       ann: begin pump
       ann: set pump isolation "breaker open"
       ann: commit-part pump isolation
@@ -129,7 +111,7 @@ test "reads stand through a day's work, until they're released or rewritten" wit
       """
 
     // An edit ends the read of its own document alone.
-    replies = replies_to("""
+    replies = reply_to_script("""
       ann: begin forms
       ann: read forms permit/7 isolation
       ann: set forms permit/7 "signed off"
@@ -160,7 +142,7 @@ test "reads stand through a day's work, until they're released or rewritten" wit
       """
 
     // A read goes with a join, stays behind in a split and outlasts a partial commit.
-    replies = replies_to("""
+    replies = reply_to_script("""
       ann: begin fan
       ann: begin duct
       ann: read duct isolation

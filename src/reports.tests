@@ -1,37 +1,19 @@
 // Looking at the record. These run the real main, and each command is a restart.
 import server/scenarios { CommandResult, move_clock, read_file_bytes, run_command, write_file }
-import ./main
-
-fn with_empty_store(scene: fn()) {
-  scenarios.run(main.main, autostart: false, () => {
-    expect run_command("plant init") == CommandResult { stdout: "the store is ready\n" }
-    scene()
-  })
-}
-
-// Runs a script that has to get to its end.
-fn replies_to(script: Str) -> Text {
-  result = run_command("plant run", input: script)
-  expect result.exit_code == 0 and result.stderr == ""
-  result.stdout.trim_suffix("\n")
-}
-
-fn refused(reason: Str) -> CommandResult {
-  CommandResult { exit_code: 1, stderr: "handover: refused: {reason}\n" }
-}
+import ./plant { refused, reply_to_script, with_empty_store }
 
 // This takes the log past the size at which it makes a checkpoint, and so files the entries.
 const filler = "di: begin filler\ndi: set filler padding {"x".repeat(66_000)}\ndi: abort filler"
 
 test "a history has the time of the commit, and not of the edit or its replay" with scenarios {
   with_empty_store(() => {
-    _ = replies_to("ann: begin pump\nann: set pump permit draft")
+    _ = reply_to_script("ann: begin pump\nann: set pump permit draft")
     expect run_command("plant history permit") == refused("permit has no edit on record")
     move_clock(8h)
-    _ = replies_to("ann: commit pump")
+    _ = reply_to_script("ann: commit pump")
     move_clock(24h)
-    _ = replies_to(each("", filler))
-    expect replies_to("history permit --times") == """
+    _ = reply_to_script(each("", filler))
+    expect reply_to_script("history permit --times") == """
       @1 by ann: set permit "draft"
         held by ann
         committed by ann from pump at 2027-03-01 17:00 UTC
@@ -41,7 +23,7 @@ test "a history has the time of the commit, and not of the edit or its replay" w
 
 test "a script sees each of its own commits once, through a checkpoint" with scenarios {
   with_empty_store(() => {
-    replies = replies_to("""
+    replies = reply_to_script("""
       ann: begin pump
       ann: set pump log quiet
       ann: commit-part pump log
@@ -66,7 +48,7 @@ test "a script sees each of its own commits once, through a checkpoint" with sce
 
 test "a damaged record stops a script, even if the line has `try`" with scenarios {
   with_empty_store(() => {
-    _ = replies_to("ann: begin pump\nann: set pump permit draft\nann: commit pump\n{filler}")
+    _ = reply_to_script("ann: begin pump\nann: set pump permit draft\nann: commit pump\n{filler}")
     contents = read_file_bytes("plant/record") else panic("the entries were filed")
     write_file("plant/record", contents.replace("ann", "bob"))
     expect run_command("plant run", input: "try history permit") == CommandResult {
@@ -87,16 +69,16 @@ test "a damaged record stops a script, even if the line has `try`" with scenario
 test "an earlier text is printed exactly as it was given" with scenarios {
   text = each("", " padded ", "two\r\nlines\n", "\"Zoe\u{308}\" \\ #7")
   with_empty_store(() => {
-    _ = replies_to("ann: begin pump")
+    _ = reply_to_script("ann: begin pump")
     expect run_command("plant --as ann set pump order '{text}'").exit_code == 0
-    _ = replies_to("ann: delete pump order\nann: commit pump\n{each("", filler)}")
+    _ = reply_to_script("ann: delete pump order\nann: commit pump\n{each("", filler)}")
     expect run_command("plant get order --at @1") == CommandResult { stdout: "{text}\n" }
   })
 }
 
 test "only a committed edit that set the document has a text" with scenarios {
   with_empty_store(() => {
-    _ = replies_to("""
+    _ = reply_to_script("""
       ann: begin pump
       ann: set pump order aborted
       ann: abort pump
@@ -107,7 +89,7 @@ test "only a committed edit that set the document has a text" with scenarios {
       ann: commit-part pump order permit
       ann: set pump order "still open"
       """)
-    expect replies_to("get order --at @3 --at @4") == "signed"
+    expect reply_to_script("get order --at @3 --at @4") == "signed"
     for number in [0, 1, 2, 3, 5, 6, Int.max_value()] {
       expect run_command("plant get order --at @{number}")
         == refused("order has no committed text @{number}")
@@ -122,7 +104,7 @@ test "only a committed edit that set the document has a text" with scenarios {
 test "the record follows a day's paperwork" with scenarios {
   with_empty_store(() => {
     // A handover commits two edits, and a later commit overwrites one of its own.
-    var replies = replies_to("""
+    var replies = reply_to_script("""
       ann: begin pump
       ann: set pump isolation "breaker open"
       ann: read pump isolation drawing
@@ -172,7 +154,7 @@ test "the record follows a day's paperwork" with scenarios {
       """
 
     // Edits change hands by handovers and splits, and are joined.
-    replies = replies_to("""
+    replies = reply_to_script("""
       ann: begin fan
       ann: set fan fan/1 "guard off"
       ann: set fan fan/2 "belt ordered"
@@ -205,7 +187,7 @@ test "the record follows a day's paperwork" with scenarios {
       fan: ann holds @6 @7
       """
 
-    replies = replies_to("""
+    replies = reply_to_script("""
       ann: commit fan
       ann: commit guard
       history fan/1
@@ -227,7 +209,7 @@ test "the record follows a day's paperwork" with scenarios {
       """
 
     // A permit goes stale, though not by an open or an aborted edit.
-    replies = replies_to("""
+    replies = reply_to_script("""
       cy: begin restore
       cy: set restore isolation "wrong breaker"
       cy: abort restore
@@ -272,7 +254,7 @@ test "the record follows a day's paperwork" with scenarios {
       """
 
     // It's deleted, and then written again.
-    replies = replies_to("""
+    replies = reply_to_script("""
       bob: begin cancel
       bob: delete cancel permit
       bob: commit-part cancel permit
