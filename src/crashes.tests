@@ -3,7 +3,7 @@ import server/scenarios {
   check_all_or_nothing, check_concurrent, power_loss, run_command, set_disk_fault,
 }
 import ./main
-import ./plant { reply_to, reply_to_script }
+import ./plant { checkpoint_name, make_checkpoint, reply_to, reply_to_script }
 
 const day_shift = """
   ann: begin pump
@@ -60,9 +60,7 @@ test "whatever fails, a step happens whole or not at all" with scenarios {
 test "whatever fails, a handover that makes a checkpoint happens whole or not at all"
     with scenarios {
   set_time_limit(120s)
-
-  // The new owner's name takes the log past the size at which it makes a checkpoint.
-  line = "ann: hand-over pump --to {"b".repeat(66_000)} --commit isolation"
+  line = "ann: hand-over pump --to {checkpoint_name} --commit isolation"
   reads = views + ["plant history isolation"]
   with_day_shift(
     () => check_all_or_nothing("plant run", input: line, reads: reads, ignored_files: unsynced)
@@ -72,17 +70,13 @@ test "whatever fails, a handover that makes a checkpoint happens whole or not at
 test "whatever fails, a commit that's being filed goes on record whole or not at all"
     with scenarios {
   set_time_limit(120s)
-
-  // The new owner's name brings on a checkpoint, as does the long text, which starts the archive.
-  line = "ann: hand-over pump --to {"b".repeat(70_000)} --commit @2 --commit @5"
-  earlier = """
-    ann: commit-part pump @1
-    ann: set pump isolation closed
-    bob: set valve padding {"x".repeat(each(1, 66_000))}
-    bob: abort valve
-    """
+  line = "ann: hand-over pump --to {checkpoint_name} --commit @2 --commit @5"
   with_day_shift(() => {
-    expect run_command("plant run", input: earlier).exit_code == 0
+    _ = reply_to_script("ann: commit-part pump @1\nann: set pump isolation closed")
+
+    // The handover either starts the record's file, or adds to it.
+    if each(false, true) { make_checkpoint() }
+    _ = reply_to("--as bob abort valve")
     check_all_or_nothing(
       "plant run",
       input: line,

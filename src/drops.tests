@@ -1,6 +1,6 @@
 // Dropping a mistaken edit. These run the real main, and each command is a restart.
 import server/scenarios { CommandResult, move_clock, power_loss, run_command }
-import ./plant { reply_to_script, with_empty_store }
+import ./plant { make_checkpoint, reply_to_script, with_empty_store }
 
 test "slips are dropped through a day's work, and none goes on record" with scenarios {
   with_empty_store(() => {
@@ -194,16 +194,13 @@ test "a permit never commits on a dropped isolation, and its record names the on
   })
 }
 
-// This takes the log past the size at which it makes a checkpoint.
-const filler = "di: begin filler\ndi: read filler {"x".repeat(66_000)}\ndi: abort filler"
-
 test "a drop, its time and its used number outlive a checkpoint and a power cut" with scenarios {
   with_empty_store(() => {
     _ = reply_to_script("ann: begin pump\nann: set pump log quiet")
     move_clock(8h)
     _ = reply_to_script("ann: drop pump log")
     move_clock(24h)
-    _ = reply_to_script(each("", filler))
+    if each(false, true) { make_checkpoint() }
     power_loss()
     expect reply_to_script("sheet")
       .ends_with("2027-03-01 17:00 UTC  ann dropped @1 (log) from pump")

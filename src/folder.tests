@@ -3,7 +3,7 @@ import server/scenarios {
   CommandResult, read_file, read_file_bytes, remove_file, run_command, write_file,
 }
 import ./main
-import ./plant { ready, reply_to_script, with_empty_store }
+import ./plant { checkpoint_script, make_checkpoint, ready, reply_to_script, with_empty_store }
 
 test "a log that was cut short can be put back, as the refusal says" with scenarios {
   permits: List<Text> = List.filled_by(20, at => "permit/{at + 1}").sorted()
@@ -31,14 +31,13 @@ test "the refusal of a damaged log names its files, and says what to do" with sc
   })
 }
 
-// Commits one edit. A second takes the log past the size at which its entries are filed.
-const commit_and_file = """
-  ann: begin job
-  ann: set job log quiet
-  ann: commit-part job log
-  ann: set job padding {"x".repeat(66_000)}
-  ann: abort job
-  """
+const commit_one =
+  "ann: begin job\nann: set job log quiet\nann: commit-part job log\nann: abort job"
+
+fn commit_and_file() {
+  _ = reply_to_script(commit_one)
+  make_checkpoint()
+}
 
 fn name_is_taken(name: Str) -> CommandResult {
   CommandResult {
@@ -64,9 +63,8 @@ test "a store isn't made where it would write over my file" with scenarios {
 
 test "starting again doesn't erase a lost store's record" with scenarios {
   with_empty_store(() => {
-    _ = reply_to_script(
-      "ann: begin pump\nann: set pump permit issued\nann: commit pump\n{commit_and_file}"
-    )
+    _ = reply_to_script("ann: begin pump\nann: set pump permit issued\nann: commit pump")
+    commit_and_file()
     record = read_file_bytes("plant/record") else panic("the entries were filed")
     for path in ["plant/steps.0", "plant/steps.1"] {
       if each(false, true) { write_file(path, "") } else { remove_file(path) }
@@ -129,11 +127,10 @@ fn with_warning(stdout: Str) -> CommandResult {
 
 test "work goes on without the record, which is whole once it's put back" with scenarios {
   with_empty_store(() => {
-    _ = reply_to_script(commit_and_file)
+    commit_and_file()
     older = read_file_bytes("plant/record") else panic("the entries were filed")
-    _ = reply_to_script(
-      "ann: begin pump\nann: set pump permit draft\nann: commit-part pump permit\n{commit_and_file}"
-    )
+    _ = reply_to_script("ann: begin pump\nann: set pump permit draft\nann: commit-part pump permit")
+    commit_and_file()
     _ = reply_to_script("ann: set pump permit signed")
     whole = read_file_bytes("plant/record") else panic("the entries were filed")
     sheet = run_command("plant sheet").stdout
@@ -148,10 +145,10 @@ test "work goes on without the record, which is whole once it's put back" with s
     expect run_command("plant sheet") == with_warning(sheet)
     expect run_command("plant init") == with_warning(ready.stdout)
     expect run_command("plant --as ann hand-over pump --to bob --commit permit")
-      == with_warning("pump: committed @6\npump: bob holds no edits\n")
-    expect run_command("plant run", input: commit_and_file).exit_code == 0
+      == with_warning("pump: committed @4\npump: bob holds no edits\n")
+    expect run_command("plant run", input: "{commit_one}\n{checkpoint_script}").exit_code == 0
     expect run_command("plant get permit") == with_warning("signed\n")
-    for look in ["history permit", "stale", "get permit --at @6"] {
+    for look in ["history permit", "stale", "get permit --at @4"] {
       result = run_command("plant {look}")
       expect result.exit_code == 3 and result.stdout == ""
     }
@@ -159,10 +156,10 @@ test "work goes on without the record, which is whole once it's put back" with s
     expect read_file_bytes("plant/record") == left
 
     write_file("plant/record", whole)
-    if each(false, true) { _ = reply_to_script(commit_and_file) }
+    if each(false, true) { commit_and_file() }
     held = "  held by ann\n  committed by ann from pump\n"
     expect run_command("plant history permit") == CommandResult {
-      stdout: "@3 by ann: set permit \"draft\"\n{held}@6 by ann: set permit \"signed\"\n{held}",
+      stdout: "@2 by ann: set permit \"draft\"\n{held}@4 by ann: set permit \"signed\"\n{held}",
     }
   })
 }

@@ -21,6 +21,7 @@
 // transaction has its own copy of the history that it shares with others.
 import server/scenarios { CommandResult, run_command, write_file }
 import ./main
+import ./plant { make_checkpoint }
 
 const only_steps = embed "old_stores/first/steps/"
 const with_checkpoint = embed "old_stores/first/checkpoint/"
@@ -43,12 +44,6 @@ fn with_old_store(files: [(Str, [u8])], scene: fn()) {
     for (name, contents) in files { write_file("plant/{name}", contents) }
     scene()
   })
-}
-
-// This takes the log past the size at which it makes a checkpoint.
-fn make_checkpoint() {
-  filler = "begin filler\nset filler padding {"x".repeat(66_000)}\nabort filler"
-  expect run_command("plant --as di run", input: filler).exit_code == 0
 }
 
 test "an earlier build's store has the same work, and that work can be finished" with scenarios {

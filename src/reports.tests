@@ -1,9 +1,6 @@
 // Looking at the record. These run the real main, and each command is a restart.
 import server/scenarios { CommandResult, move_clock, read_file_bytes, run_command, write_file }
-import ./plant { refused, reply_to_script, with_empty_store }
-
-// This takes the log past the size at which it makes a checkpoint, and so files the entries.
-const filler = "di: begin filler\ndi: set filler padding {"x".repeat(66_000)}\ndi: abort filler"
+import ./plant { checkpoint_script, make_checkpoint, refused, reply_to_script, with_empty_store }
 
 test "a history has the time of the commit, and not of the edit or its replay" with scenarios {
   with_empty_store(() => {
@@ -12,7 +9,7 @@ test "a history has the time of the commit, and not of the edit or its replay" w
     move_clock(8h)
     _ = reply_to_script("ann: commit pump")
     move_clock(24h)
-    _ = reply_to_script(each("", filler))
+    if each(false, true) { make_checkpoint() }
     expect reply_to_script("history permit --times") == """
       @1 by ann: set permit "draft"
         held by ann
@@ -30,7 +27,7 @@ test "a script sees each of its own commits once, through a checkpoint" with sce
       {each("", "history log")}
       ann: read pump log
       ann: delete pump log
-      {each("ann: commit pump\n{filler}", "{filler}\nann: commit pump")}
+      {each("ann: commit pump\n{checkpoint_script}", "{checkpoint_script}\nann: commit pump")}
       history log
       """)
     expect replies.ends_with("""
@@ -48,7 +45,8 @@ test "a script sees each of its own commits once, through a checkpoint" with sce
 
 test "a damaged record stops a script, even if the line has `try`" with scenarios {
   with_empty_store(() => {
-    _ = reply_to_script("ann: begin pump\nann: set pump permit draft\nann: commit pump\n{filler}")
+    _ = reply_to_script("ann: begin pump\nann: set pump permit draft\nann: commit pump")
+    make_checkpoint()
     contents = read_file_bytes("plant/record") else panic("the entries were filed")
     write_file("plant/record", contents.replace("ann", "bob"))
     expect run_command("plant run", input: "try history permit") == CommandResult {
@@ -71,7 +69,8 @@ test "an earlier text is printed exactly as it was given" with scenarios {
   with_empty_store(() => {
     _ = reply_to_script("ann: begin pump")
     expect run_command("plant --as ann set pump order '{text}'").exit_code == 0
-    _ = reply_to_script("ann: delete pump order\nann: commit pump\n{each("", filler)}")
+    _ = reply_to_script("ann: delete pump order\nann: commit pump")
+    if each(false, true) { make_checkpoint() }
     expect run_command("plant get order --at @1") == CommandResult { stdout: "{text}\n" }
   })
 }

@@ -18,7 +18,7 @@ const log_name = "steps"
 const log_files: List<Text> = ["{log_name}.0", "{log_name}.1"]
 
 // Every command starts by replaying the log, so it's kept shorter than a server's would be.
-const checkpoint_bytes = 64 * 1024
+pub const checkpoint_bytes = 64 * 1024
 
 // From time to time the log starts again with a checkpoint, which replaces the steps before it.
 // Steps are replayed by today's rules, so those have to go on accepting whatever they once did.
