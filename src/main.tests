@@ -3,7 +3,7 @@ import server/scenarios {
   CommandResult, move_clock, power_loss, read_file_bytes, run_command, set_disk_fault,
   start_command, write_file,
 }
-import ./plant { refused, reply_to, with_empty_store }
+import ./plant { refused, reply_to, reply_to_script, with_empty_store }
 
 // Ann's "pump" has an isolation (@1), a permit that read it (@2) and an order (@3).
 fn with_day_shift(scene: fn()) {
@@ -307,5 +307,103 @@ test "a script stops when a reply is lost, even if the line has `try`" with scen
     expect process.stderr().starts_with("handover: line 1: the command ran, but its reply was lost")
     expect reply_to("list") == `order "new seal"`
     expect reply_to("check pump @1 @2") == "pump: @1 @2 can commit early"
+  })
+}
+
+test "work goes on after each refusal, from a mistyped script to an abort" with scenarios {
+  with_empty_store(() => {
+    expect run_command("plant run", input: "ann: begin pump\nann: dance")
+      == CommandResult { exit_code: 2, stderr: "handover: line 2: unknown command dance\n" }
+
+    // A script that's stopped keeps the steps that it made.
+    stopped = """
+      ann: begin pump
+      ann: set pump log first
+      ann: set pump log second
+      ann: set pump order seal
+      ann: commit-part pump @2
+      ann: abort pump
+      """
+    expect run_command("plant run", input: stopped) == CommandResult {
+      exit_code: 1,
+      stdout: """
+        pump: begun
+        pump: @1 set log "first"
+        pump: @2 set log "second"
+        pump: @3 set order "seal"\n
+        """,
+      stderr: "handover: line 5: refused: @1 must go with this part\n  @2 changed log after @1 changed it\n",
+    }
+
+    // A new transaction needs a free name, and a join needs two that have the same owner.
+    var replies = reply_to_script("""
+      try bob: begin pump
+      bob: begin fan
+      try ann: split pump order --into fan
+      try ann: split pump @1 --into notes
+      ann: split pump @1 --into notes --with-extras --to cy --to bob
+      try ann: join pump notes
+      try bob: join fan fan
+      bob: join fan notes
+      try ann: read pump log
+      """)
+    expect replies == """
+      refused: a transaction called pump is already open
+      fan: begun
+      refused: a transaction called fan is already open
+      refused: @2 must go with this part
+        @2 changed log after @1 changed it
+      notes: bob holds @1 @2
+      pump: ann holds @3
+      refused: notes belongs to bob
+      refused: a transaction can't be joined to itself
+      fan: bob holds @1 @2
+      refused: log is locked by fan, which belongs to bob
+      """
+
+    // A drop is refused for a standing read, and then for the edit that recorded it.
+    replies = reply_to_script("""
+      ann: read pump order
+      try ann: drop pump @3
+      ann: set pump permit draft
+      ann: release pump
+      try ann: drop pump order
+      ann: drop pump order permit
+      """)
+    expect replies == """
+      pump: order is "seal"
+      refused: pump has read order for its next edit, so release the read first
+      pump: @4 set permit "draft"
+      pump: released its standing reads
+      refused: @4 must go with this part
+        @4 read order as @3 left it
+      pump: dropped @3 @4
+      pump: ann holds no edits
+      """
+
+    // An abort leaves what was committed early, which is listed in the order of the names' bytes.
+    replies = reply_to_script("""
+      ann: set pump fan/2 -- "-5 bar"
+      ann: set pump fan/10 'tag "A"'
+      ann: set pump Zone ""
+      ann: set pump spare gasket
+      ann: commit-part pump fan/2 fan/10 Zone
+      ann: abort pump
+      list
+      get fan/10
+      """)
+    expect replies == """
+      pump: @5 set fan/2 "-5 bar"
+      pump: @6 set fan/10 "tag \\"A\\""
+      pump: @7 set Zone ""
+      pump: @8 set spare "gasket"
+      pump: committed @5 @6 @7
+      pump: ann holds @8
+      pump: dropped @8 and closed
+      Zone ""
+      fan/10 "tag \\"A\\""
+      fan/2 "-5 bar"
+      tag "A"
+      """
   })
 }
