@@ -29,6 +29,8 @@ pub fn Command.needs_operator(self) -> Bool {
   self is not :init | :check(_, _, _) | :get(_, _) | :list | :history(_, _) | :stale | :sheet | :run
 }
 
+// The options of each command that has any, under that command's name.
+
 pub data Check {
   split: Bool,  // ask whether they could be split off instead
 }

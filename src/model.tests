@@ -31,7 +31,7 @@ data Model {
   standing: List<StandingRead> = [],
   edits_made: Int = 0,
   steps: List<Step> = [],                  // All that were accepted.
-  histories: Map<Text, Set<Int>> = Map(),  // These are positions in `steps`.
+  timelines: Map<Text, Set<Int>> = Map(),  // These are positions in `steps`.
 }
 
 fn OpenEdit.touches(self, document: Str) -> Bool {
@@ -182,16 +182,16 @@ fn Model.apply(edit self, step: Step) -> Bool {
   true
 }
 
-// A history has the steps that shaped the transaction, or any that its work came from.
+// A timeline has the steps that shaped the transaction, or any that its work came from.
 fn Model.remember(edit self, step: Step) {
   name = step.transaction
-  if step.action is :begin { @histories[name] = Set() }
+  if step.action is :begin { @timelines[name] = Set() }
   if step.action is not :read(_) | :release_reads | :change(_, _) | :old_write(_, _) {
-    @histories[name].add(@steps.size)
+    @timelines[name].add(@steps.size)
   }
 
-  if step.action is :split(_, into, _) { @histories[into] = copy @histories[name] }
-  if step.action is :join(other) { @histories[name] = @histories[name].union(@histories[other]) }
+  if step.action is :split(_, into, _) { @timelines[into] = copy @timelines[name] }
+  if step.action is :join(other) { @timelines[name] = @timelines[name].union(@timelines[other]) }
   @steps.push(step)
 }
 
@@ -378,7 +378,7 @@ test "the store agrees with the model" (seed: u64) {
     if was_accepted { model.remember(step) }
     model.note_owners()
     if rng.below(20) == 0 {
-      state.prune_history()
+      state.prune_timelines()
       state = bytes.try_decode<State>(bytes.encode(state)) else panic("a checkpoint can't be read")
     }
 
@@ -393,8 +393,8 @@ test "the store agrees with the model" (seed: u64) {
       model.check_owners(name, store)
       model.check_reads(name, store)
       model.check_locks(name, store)
-      expect state.history.events_of(name).map(event => event.step)
-        == model.histories[name].keys().sorted().map(at => model.steps[at])
+      expect state.timelines.events_of(name).map(event => event.step)
+        == model.timelines[name].keys().sorted().map(at => model.steps[at])
       for paper in papers {
         expect store.text_seen_by(name, paper) == model.text_seen_by(name, paper)
       }

@@ -18,7 +18,7 @@
 // has a drop on each side of its checkpoint.
 //
 // The build of commit fddbde5 made old_stores/fifth/ in that way too. In its checkpoint, each
-// transaction has its own copy of the history that it shares with others.
+// transaction has its own copy of the timeline that it shares with others.
 import server/scenarios { CommandResult, run_command, write_file }
 import ./main
 import ./plant { make_checkpoint }
@@ -36,7 +36,7 @@ const record_looks: Str = embed "old_stores/third/look.txt"
 const record_replies: Str = embed "old_stores/third/look.out"
 const with_drops = embed "old_stores/fourth/dropped/"
 const drops_sheet: Str = embed "old_stores/fourth/sheet.out"
-const with_copied_histories = embed "old_stores/fifth/tangled/"
+const with_copied_timelines = embed "old_stores/fifth/tangled/"
 const tangled_sheet: Str = embed "old_stores/fifth/sheet.out"
 
 fn with_old_store(files: [(Str, [u8])], scene: fn()) {
@@ -189,8 +189,8 @@ test "edits that an earlier build dropped stay dropped" with scenarios {
   })
 }
 
-test "histories that an earlier build split and joined keep their lines, in order" with scenarios {
-  with_old_store(with_copied_histories, () => {
+test "timelines that an earlier build split and joined keep their lines, in order" with scenarios {
+  with_old_store(with_copied_timelines, () => {
     if each(false, true) { make_checkpoint() }
     expect run_command("plant sheet") == CommandResult { stdout: tangled_sheet }
   })

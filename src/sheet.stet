@@ -1,9 +1,9 @@
-// The handover sheet: every open transaction, with its owner, edits, locks and history.
+// The handover sheet: every open transaction, with its owner, edits, locks and timeline.
 import unicode
 import ./dependencies
 import ./edits { Document, in_order }
-import ./history { Event }
 import ./state { State }
+import ./timelines { Event }
 import ./wording
 import ./work { Work }
 
@@ -24,7 +24,7 @@ pub fn lines(state: State) -> List<Text> {
     sheet.append(["", "{name}, owned by {open[name].owner}"])
     sheet.append(section("Edits", edit_lines(open[name].work)))
     sheet.append(section("Locks", lock_lines(open[name].work)))
-    sheet.append(section("History", state.history.events_of(name).map(event_line)))
+    sheet.append(section("History", state.timelines.events_of(name).map(event_line)))
   }
 
   sheet
@@ -74,7 +74,7 @@ fn event_line(event: Event) -> Text {
     :join(other) => "joined {other} into {name}"
     :drop(_) => "dropped {chosen} from {name}"
     :read(_) | :release_reads | :change(_, _) | :old_write(_, _) | :commit | :abort =>
-      panic("a history leaves these out")
+      panic("a timeline leaves these out")
   }
 
   "{wording.timestamp(step.at)}  {step.operator} {deed}"

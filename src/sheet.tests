@@ -6,7 +6,7 @@ fn State.act(edit self, hour: Int, operator: Str, action: Action) {
 
 expect lines(State()) == ["HANDOVER SHEET", "", "No work is open."]
 
-test "the sheet lists owners, edits, locks and history" {
+test "the sheet lists owners, edits, locks and timelines" {
   var state = State()
   state.act(6, "ann", :begin)
   state.act(7, "ann", :change("isolation", "breaker open"))
@@ -53,7 +53,7 @@ test "the sheet lists owners, edits, locks and history" {
     """
 }
 
-test "a join lists both histories in the order of their steps, even if the clock was set back" {
+test "a join lists both timelines in the order of their steps, even if the clock was set back" {
   var state = State()
   steps: List<(Duration, Text, Text, Action)> = [
     (9h + 5m, "ann", "pump", :begin),
@@ -95,7 +95,7 @@ test "an edit lists each one that it depends on directly, once" {
   expect lines(state).filter(line => line.contains("depends")) == ["      depends on @1 @2"]
 }
 
-test "a dropped edit is only in the history" {
+test "a dropped edit is only in the timeline" {
   var state = State()
   state.act(6, "ann", :begin)
   for document in ["isolation", "order", "log"] { state.act(7, "ann", :change(document, "x")) }

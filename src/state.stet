@@ -1,36 +1,41 @@
-// All that outlives a restart: the store, the history of its open transactions, and its record.
+// All that outlives a restart: the store, the timelines of its open transactions, and its record.
 import bytes { Bytes }
 import ./archive
 import ./edits { Document }
-import ./history { ChosenEdit, History }
 import ./ledger { Ledger, has_rising_numbers, is_entry_for }
 import ./steps { Step, commits }
 import ./store { Store }
+import ./timelines { ChosenEdit, Timelines }
 
 pub type State {
   pub readonly store: Store,
-  pub readonly history: History,
+  pub readonly timelines: Timelines,
   pub readonly ledger: Ledger,
 }
 
 pub State is Bytes {
   is_saved = true
   version = 2
+  timelines as "history"
 
   fn upgrade(take old: StateV1) -> State {
     ledger = Ledger(old.store.documents)
-    State { store: old.store, history: old.history, ledger }
+    State { store: old.store, timelines: old.history, ledger }
   }
 }
 
 // A checkpoint from before there was a record.
-data StateV1 { store: Store, history: History }
+data StateV1 { store: Store, history: Timelines }
 
 pub StateV1 is Bytes
 
 pub fn State.new() -> State {
-  State { store: Store(), history: History(), ledger: Ledger(Map()) }
+  State { store: Store(), timelines: Timelines(), ledger: Ledger(Map()) }
 }
+
+// Counts every step since the store was made. The file step_count is checked against it, to tell if
+// the log has lost its end. It's kept with the timelines because checkpoints have it there.
+pub fn State.steps_made(self) -> Int { @timelines.steps_made }
 
 pub fn State.apply(edit self, step: Step) {
   claim if fails { identical(self, old self) }
@@ -81,11 +86,11 @@ pub fn State.apply(edit self, step: Step) {
 
   chosen = chosen_edits(@store, step)
   committed = @store.apply(step)
-  @history.record(step, chosen)
+  @timelines.note(step, chosen)
   @ledger.record(step, committed)
 }
 
-pub fn State.prune_history(edit self) { @history.prune() }
+pub fn State.prune_timelines(edit self) { @timelines.prune() }
 
 pub fn State.file_entries(edit self, edit writer: archive.Writer) { @ledger.file(edit writer) }
 

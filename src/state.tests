@@ -5,10 +5,10 @@ fn State.act(edit self, transaction: Str, action: Action) {
 }
 
 fn State.serials(self, name: Str) -> List<Int> {
-  @history.events_of(name).map(event => event.serial)
+  @timelines.events_of(name).map(event => event.serial)
 }
 
-test "both halves of a split keep the history, and a join lists it once" {
+test "both halves of a split keep the timeline, and a join lists it once" {
   var state = State()
   state.act("pump", :begin)
   state.act("pump", :change("order", "new seal"))
@@ -18,10 +18,11 @@ test "both halves of a split keep the history, and a join lists it once" {
 
   state.act("pump", :join("seal"))
   expect state.serials("pump") == [1, 3, 4, 5]
-  expect state.history.events_of("pump")[2].chosen == [ChosenEdit { number: 1, document: "order" }]
+  expect state.timelines.events_of("pump")[2].chosen
+    == [ChosenEdit { number: 1, document: "order" }]
 }
 
-test "a name that's used again starts a new history" {
+test "a name that's used again starts a new timeline" {
   var state = State()
   state.act("pump", :begin)
   state.act("pump", each(:commit, :abort))

@@ -85,7 +85,7 @@ fn inspect(folder: Path) -> State {
   }
 
   state = read_log(folder)
-  step_count.check(folder, state.history.steps_made())
+  step_count.check(folder, state.steps_made())
   archive.check(folder, state.ledger.filed) catch e {
     Log.line("handover: warning: {e}. The log keeps new entries until the whole file is put back")
   }
@@ -190,14 +190,14 @@ pub fn Storage.apply(edit self, step: Step) {
   }
 
   @log.append(bytes.encode(Record.recorded_step(step)))
-  step_count.note(@folder, @state.history.steps_made())
+  step_count.note(@folder, @state.steps_made())
   @log.checkpoint_if_due(put => {
     // Entries that can't be filed stay in the state, so the checkpoint keeps them.
     @state.file_entries(edit @record_writer) catch e {
       Log.line("handover: the step was saved, but the record will have to be filed later: {e}")
     }
 
-    @state.prune_history()
+    @state.prune_timelines()
     put(bytes.encode(Record.checkpoint(@state)))
   })
 }

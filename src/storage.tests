@@ -122,7 +122,7 @@ test "a refusal changes no file, so putting back the damaged ones mends the stor
 
 test "a store that has lost steps opens once its count is removed" {
   before = work_a_shift(create("plant"))
-  step_count.note("plant", before.history.steps_made() + 1)
+  step_count.note("plant", before.steps_made() + 1)
   expect open("plant") fails error.Error { cause: :damaged, .. }
   io.remove("plant/step_count")
   expect open("plant").state == before
@@ -198,7 +198,7 @@ test "checkpoints keep the log short, and keep the open work" {
   expect open("plant").state == before
 }
 
-test "checkpoints leave out the history of closed transactions" {
+test "checkpoints leave out the timelines of closed transactions" {
   var storage = create("plant")
   storage.log.set_checkpoint_size(1)
   for _ in 0..300 {

@@ -31,22 +31,22 @@ fn Job.steps(self, job: Str) -> List<(Name, Action)> {
   }
 }
 
-fn History.act(edit self, transaction: Str, action: Action) {
-  @record(Step { operator: "ann", transaction, action, at: Moment.epoch() }, [])
+fn Timelines.act(edit self, transaction: Str, action: Action) {
+  @note(Step { operator: "ann", transaction, action, at: Moment.epoch() }, [])
 }
 
 fn expect_in_proportion(routine: [Job], jobs: Int) {
-  var history = History(), lines = 1
-  history.act("desk", :begin)
+  var timelines = Timelines(), lines = 1
+  timelines.act("desk", :begin)
   for done in 0..jobs {
     for (name, action) in routine[done % routine.size].steps("job{done}") {
-      history.act(name, action)
+      timelines.act(name, action)
       if action is not :commit | :abort { lines += 1 }
     }
   }
 
-  expect history.events_of("desk").size == lines
-  expect bytes.encode(history).size < 100 * history.steps_made()
+  expect timelines.events_of("desk").size == lines
+  expect bytes.encode(timelines).size < 100 * timelines.steps_made
 }
 
 test "whatever jobs are repeated, a checkpoint only grows in proportion" (
@@ -56,9 +56,9 @@ test "whatever jobs are repeated, a checkpoint only grows in proportion" (
   expect_in_proportion([first] + rest, 200)
 }
 
-// Each takes under a second. If a step went through the history, it would take minutes, which is
+// Each takes under a second. If a step went through the timeline, it would take minutes, which is
 // past a test's time limit.
-test "no kind of job slows down as the history grows" {
+test "no kind of job slows down as a timeline grows" {
   job = each(Job.all)
   for jobs in [200, 100_000] { expect_in_proportion([job], jobs) }
 }
