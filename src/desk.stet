@@ -2,7 +2,7 @@
 import ./commands { Choice, Command }
 import ./dependencies
 import ./edits { Document, Edits, Number, Operator }
-import ./reports
+import ./record_reports
 import ./sheet
 import ./steps { Action, Refusal, Step }
 import ./storage { Storage }
@@ -108,7 +108,7 @@ pub fn execute(edit storage: Storage, operator: Operator?, command: Command) -> 
     }
     :abort(name) => ["{name}: dropped {close(edit storage, operator, name, :abort)} and closed"]
     :get(document, options) if options.at is some(at) => [
-      storage.consult(paperwork => paperwork.text_at(document, at.number))
+      storage.consult(index => index.text_at(document, at.number))
         else fail Problem.no_text(document, at.number),
     ]
     :get(document, _) => [
@@ -118,11 +118,11 @@ pub fn execute(edit storage: Storage, operator: Operator?, command: Command) -> 
       .map((document, text) => "{document} {wording.quoted(text)}")
       .sorted()
     :history(document, options) => {
-      lines = storage.consult(paperwork => reports.history(paperwork, document, options.times))
+      lines = storage.consult(index => record_reports.history(index, document, options.times))
       if lines.is_empty() { fail Problem.no_history(document) }
       lines
     }
-    :stale => storage.consult(reports.stale)
+    :stale => storage.consult(record_reports.stale)
     :sheet => sheet.lines(storage.state)
     :run => panic("main runs a script a line at a time")
   }

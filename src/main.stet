@@ -3,9 +3,9 @@ import cli
 import error
 import io
 import server/wal
-import ./archive
 import ./commands { Command, Word }
 import ./desk
+import ./record_file
 import ./script
 import ./state { State }
 import ./steps { Refusal }
@@ -62,7 +62,7 @@ fn execute(edit opened: Storage, operator: Word?, command: Command) -> List<Text
         outcome: :refused,
         message: "refused: {problem.message()}",
       }
-      archive.Unreadable(cause) => Failure {
+      record_file.Unreadable(cause) => Failure {
         outcome: :broken,
         message: "can't read the record: {cause}",
       }

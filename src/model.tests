@@ -3,8 +3,8 @@ import bytes
 import random
 import ./dependencies { Extra }
 import ./edits { Edit }
-import ./entries { Committed, Entry }
-import ./paperwork { Paperwork, Stale }
+import ./record_entries { Committed, Entry }
+import ./record_index { RecordIndex, Stale }
 import ./state { State }
 import ./steps { Action, Step }
 import ./store { Store }
@@ -272,17 +272,17 @@ fn Model.entries(self) -> List<Entry> {
 
 // The record works out what was seen from the edits' numbers, where the model noted it at each
 // read.
-fn Model.check_paperwork(self, paperwork: Paperwork) {
+fn Model.check_record(self, index: RecordIndex) {
   for (made, _) in @committed {
-    expect paperwork.text_at(made.document, made.number) == made.text
+    expect index.text_at(made.document, made.number) == made.text
     for sighting in made.saw {
-      expect paperwork.seen_by(made.number, sighting.document) == sighting.number
+      expect index.seen_by(made.number, sighting.document) == sighting.number
     }
   }
 
   var stale = List<Stale>()
   for document in papers.sorted() {
-    edits = paperwork.edits_to(document)
+    edits = index.edits_to(document)
     expect edits.map(each => each.number)
       == @committed
         .filter_map(((made, _)) => if made.document == document { made.number } else { none })
@@ -300,7 +300,7 @@ fn Model.check_paperwork(self, paperwork: Paperwork) {
     }
   }
 
-  expect paperwork.stale() == stale
+  expect index.stale() == stale
 }
 
 fn Model.check_owners(self, name: Str, store: Store) {
@@ -382,8 +382,8 @@ test "the store agrees with the model" (seed: u64) {
       state = bytes.try_decode<State>(bytes.encode(state)) else panic("a checkpoint can't be read")
     }
 
-    expect state.ledger.unfiled == model.entries()
-    if was_accepted { model.check_paperwork(Paperwork.of(state.ledger.unfiled)) }
+    expect state.record.unfiled == model.entries()
+    if was_accepted { model.check_record(RecordIndex.of(state.record.unfiled)) }
 
     store = state.store
     expect store.documents == model.documents and store.open.size == model.owners.size

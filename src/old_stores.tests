@@ -87,7 +87,7 @@ test "a log with edits from both rules on reads has the same work" with scenario
   })
 }
 
-// The replies are the same whether the entries come from a replay or from the archive.
+// The replies are the same whether the entries come from a replay or from the record's file.
 fn expect_on_record(looks: Str, replies: Str) {
   expect run_command("plant run", input: looks) == CommandResult { stdout: "{replies}\n" }
   make_checkpoint()

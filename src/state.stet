@@ -1,8 +1,8 @@
 // All that outlives a restart: the store, the timelines of its open transactions, and its record.
 import bytes { Bytes }
-import ./archive
 import ./edits { Document }
-import ./ledger { Ledger, has_rising_numbers, is_entry_for }
+import ./record { PermanentRecord, has_rising_numbers, is_entry_for }
+import ./record_file
 import ./steps { Step, commits }
 import ./store { Store }
 import ./timelines { ChosenEdit, Timelines }
@@ -10,17 +10,17 @@ import ./timelines { ChosenEdit, Timelines }
 pub type State {
   pub readonly store: Store,
   pub readonly timelines: Timelines,
-  pub readonly ledger: Ledger,
+  pub readonly record: PermanentRecord,
 }
 
 pub State is Bytes {
   is_saved = true
   version = 2
-  timelines as "history"
+  timelines as "history", record as "ledger"
 
   fn upgrade(take old: StateV1) -> State {
-    ledger = Ledger(old.store.documents)
-    State { store: old.store, timelines: old.history, ledger }
+    record = PermanentRecord(old.store.documents)
+    State { store: old.store, timelines: old.history, record }
   }
 }
 
@@ -30,7 +30,7 @@ data StateV1 { store: Store, history: Timelines }
 pub StateV1 is Bytes
 
 pub fn State.new() -> State {
-  State { store: Store(), timelines: Timelines(), ledger: Ledger(Map()) }
+  State { store: Store(), timelines: Timelines(), record: PermanentRecord(Map()) }
 }
 
 // Counts every step since the store was made. The file step_count is checked against it, to tell if
@@ -45,39 +45,39 @@ pub fn State.apply(edit self, step: Step) {
   claim Store.apply.calls.size == 1
 
   // What's on record stays, and the step adds to its end.
-  spec kept = (old @ledger).unfiled.size
-  claim @ledger.filed == (old @ledger).filed and kept <= @ledger.unfiled.size
-  claim identical(@ledger.unfiled[..kept], (old @ledger).unfiled[..])
+  spec kept = (old @record).unfiled.size
+  claim @record.filed == (old @record).filed and kept <= @record.unfiled.size
+  claim identical(@record.unfiled[..kept], (old @record).unfiled[..])
 
   // Each edit that it commits has an entry, and no other edit does.
   claim if succeeds and (old @store).open.get(step.transaction) is some(before) {
     every number, change in before.work.edits {
       not commits(step.action, number)
-        or any entry in @ledger.unfiled[kept..] { is_entry_for(entry, step, number, change) }
+        or any entry in @record.unfiled[kept..] { is_entry_for(entry, step, number, change) }
     }
   }
 
-  claim every entry in @ledger.unfiled[kept..] {
+  claim every entry in @record.unfiled[kept..] {
     entry is :committed(noted)
       and commits(step.action, noted.number)
       and (old @store).open[step.transaction].work.edits.has(noted.number)
   }
 
   // They're oldest first, and none is there twice.
-  claim has_rising_numbers(@ledger.unfiled[kept..])
+  claim has_rising_numbers(@record.unfiled[kept..])
 
   // A document changes only with a new entry, and then has the text of the newest.
   claim every document: Document {
     @store.documents.get(document) == (old @store).documents.get(document)
-      or any entry in @ledger.unfiled[kept..] {
+      or any entry in @record.unfiled[kept..] {
         entry is :committed(noted) and noted.change.document == document
       }
   }
 
-  claim every entry in @ledger.unfiled[kept..] {
+  claim every entry in @record.unfiled[kept..] {
     entry is :committed(noted)
       and (@store.documents.get(noted.change.document) == noted.change.text
-        or any other in @ledger.unfiled[kept..] {
+        or any other in @record.unfiled[kept..] {
           other is :committed(later)
             and later.number > noted.number
             and later.change.document == noted.change.document
@@ -87,12 +87,12 @@ pub fn State.apply(edit self, step: Step) {
   chosen = chosen_edits(@store, step)
   committed = @store.apply(step)
   @timelines.note(step, chosen)
-  @ledger.record(step, committed)
+  @record.add(step, committed)
 }
 
 pub fn State.prune_timelines(edit self) { @timelines.prune() }
 
-pub fn State.file_entries(edit self, edit writer: archive.Writer) { @ledger.file(edit writer) }
+pub fn State.file_entries(edit self, edit writer: record_file.Writer) { @record.file(edit writer) }
 
 // Returns those of the edits that the step picks out which are in its transaction.
 fn chosen_edits(store: Store, step: Step) -> List<ChosenEdit> {

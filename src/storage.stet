@@ -1,14 +1,14 @@
 // Keeps the state in a folder, as a write-ahead log of the steps that were accepted.
 //
-// Each step is a single record. So a handover's commit, its new owner and its locks reach the disk
+// Each step is a single item. So a handover's commit, its new owner and its locks reach the disk
 // together or not at all, and recovery has nothing to undo. A commit's entries on the record come
-// from that same step, and are filed in the archive just before a checkpoint replaces it.
+// from that same step, and are filed just before a checkpoint replaces it.
 import bytes { Bytes }
 import error
 import io
 import server/wal
-import ./archive
-import ./paperwork { Paperwork }
+import ./record_file
+import ./record_index { RecordIndex }
 import ./stand_in { StandIn }
 import ./state { State }
 import ./step_count
@@ -23,19 +23,22 @@ pub const checkpoint_bytes = 64 * 1024
 // From time to time the log starts again with a checkpoint, which replaces the steps before it.
 // Steps are replayed by today's rules, so those have to go on accepting whatever they once did.
 //
-// Only builds that kept no record of the paperwork saved `step`. They can't read `recorded_step`,
-// which stops them from replacing it with a checkpoint that leaves out its entries.
-type Record = step(Step) | checkpoint(State) | recorded_step(Step)
+// Only builds from before the record saved `old_step`. They can't read `accepted_step`, which stops
+// them from replacing it with a checkpoint that leaves out its entries.
+type LogItem = accepted_step(Step) | checkpoint(State) | old_step(Step)
 
-Record is Bytes { is_saved = true }
+LogItem is Bytes {
+  is_saved = true
+  accepted_step as "recorded_step", old_step as "step"
+}
 
 // An open store. Other runs wait until it's dropped. `lock` is last so that it outlasts the log,
 // which would turn another run away.
 pub unique type Storage {
   pub readonly state: State,
-  loaded: Paperwork?,  // The record, once a command has asked for it.
+  loaded: RecordIndex?,  // The record, once a command has asked for it.
   folder: Path,
-  record_writer: archive.Writer,
+  record_writer: record_file.Writer,
   log: wal.BlockingLog,
   lock: io.Lock,
 }
@@ -70,10 +73,10 @@ fn recover(folder: Path) -> Storage {
   lock = io.lock("{folder}/")
   state = inspect(folder)
 
-  // The lock has kept others out, so these are the records that have just been replayed.
+  // The lock has kept others out, so these are the items that have just been replayed.
   var log = wal.open_blocking(folder, log_name, _ => true)
   log.set_checkpoint_size(checkpoint_bytes)
-  Storage { state, loaded: none, folder, record_writer: archive.Writer(folder), log, lock }
+  Storage { state, loaded: none, folder, record_writer: record_file.Writer(folder), log, lock }
 }
 
 // Reads the store, and fails if it mustn't be opened. This has to come first, since opening a log
@@ -86,7 +89,7 @@ fn inspect(folder: Path) -> State {
 
   state = read_log(folder)
   step_count.check(folder, state.steps_made())
-  archive.check(folder, state.ledger.filed) catch e {
+  record_file.check(folder, state.record.filed) catch e {
     Log.line("handover: warning: {e}. The log keeps new entries until the whole file is put back")
   }
 
@@ -99,7 +102,7 @@ fn has_log(folder: Path) -> Bool {
 }
 
 fn check_names_are_free(folder: Path) {
-  for name in [archive.file_name, step_count.file_name] {
+  for name in [record_file.file_name, step_count.file_name] {
     if io.exists("{folder}/{name}") {
       fail error.other(
         "that folder has no log, but has a file called {name}, which a new store would write over. Move it elsewhere or choose another folder. If it's a lost store's, restore steps.0 and steps.1 instead"
@@ -113,8 +116,8 @@ fn read_log(folder: Path) -> State {
   missing = log_files.filter(name => not io.exists("{folder}/{name}"))
   _stand_ins = missing.map(name => StandIn("{folder}/{name}"))
   var state = State(), was_replayed = true
-  wal.read(folder, log_name, record => {
-    was_replayed = replay(edit state, record)
+  wal.read(folder, log_name, item => {
+    was_replayed = replay(edit state, item)
     was_replayed
   }) catch e {
     if e.cause is not :damaged or not was_replayed { fail e }
@@ -132,9 +135,9 @@ fn read_log(folder: Path) -> State {
 
 // Returning false keeps the store from opening.
 fn replay(edit state: State, encoded: [u8]) -> Bool {
-  // No record is skipped: one that can't be read, or that the rules refuse, stops the replay.
-  claim result == match bytes.try_decode<Record>(encoded) {
-    some(:step(_) | :recorded_step(_)) => State.apply returned _
+  // No item is skipped: one that can't be read, or that the rules refuse, stops the replay.
+  claim result == match bytes.try_decode<LogItem>(encoded) {
+    some(:accepted_step(_) | :old_step(_)) => State.apply returned _
     some(:checkpoint(_)) => true
     none => false
   }
@@ -142,24 +145,27 @@ fn replay(edit state: State, encoded: [u8]) -> Bool {
   // A step is made once, just as it was saved, and a checkpoint replaces all that came before it.
   claim State.apply.calls.size <= 1
   claim before State.apply(_, step) {
-    bytes.try_decode<Record>(encoded) is some(:step(saved) | :recorded_step(saved))
+    bytes.try_decode<LogItem>(encoded) is some(:accepted_step(saved) | :old_step(saved))
       and saved == step
   }
 
-  claim if bytes.try_decode<Record>(encoded) is some(:checkpoint(saved)) { state == saved }
+  claim if bytes.try_decode<LogItem>(encoded) is some(:checkpoint(saved)) { state == saved }
 
-  record = bytes.try_decode<Record>(encoded) else return false
-  match take record {
-    :step(step) | :recorded_step(step) => state.apply(step) catch _ { return false }
+  item = bytes.try_decode<LogItem>(encoded) else return false
+  match take item {
+    :accepted_step(step) | :old_step(step) => state.apply(step) catch _ { return false }
     :checkpoint(saved) => state = saved
   }
 
   true
 }
 
-// Looks at the whole record. A run only reads the archive once, however often its script looks.
-pub fn Storage.consult<R: Owned>(edit self, look: fn(Paperwork) -> R) -> R {
-  if @loaded is none { @loaded = Paperwork.of(@state.ledger.read_entries(@folder)) }
+// Looks at the whole record. A run only reads its file once, however often its script looks.
+pub fn Storage.consult<R: Owned>(edit self, look: fn(RecordIndex) -> R) -> R {
+  if @loaded is none {
+    @loaded = RecordIndex.of(@state.record.read_entries(@folder))
+  }
+
   look(@loaded else panic("it has just been loaded"))
 }
 
@@ -169,27 +175,25 @@ pub fn Storage.apply(edit self, step: Step) {
   claim if succeeds { wal.BlockingLog.append returned _ }
   claim wal.BlockingLog.append.calls.size <= 1
   claim before wal.BlockingLog.append(_, _) { State.apply(_, step) returned _ }
-  claim before wal.BlockingLog.append(_, record) {
-    record == bytes.encode(Record.recorded_step(step))
-  }
+  claim before wal.BlockingLog.append(_, item) { item == bytes.encode(LogItem.accepted_step(step)) }
 
   // A step that's saved once is made once. It would be replayed twice if a checkpoint came first.
   claim State.apply.calls.size == 1
   claim before wal.BlockingLog.checkpoint_if_due(_, _) { wal.BlockingLog.append returned _ }
 
-  // The archive is never ahead of the log.
-  claim before archive.Writer.add(_, _, _) { wal.BlockingLog.append returned _ }
+  // The record's file is never ahead of the log.
+  claim before record_file.Writer.add(_, _, _) { wal.BlockingLog.append returned _ }
 
   // A count that got ahead of the log would keep a sound store from opening.
   claim before step_count.note(_, _) { wal.BlockingLog.append returned _ }
 
-  earlier_entries = @state.ledger.unfiled.size
+  earlier_entries = @state.record.unfiled.size
   @state.apply(step)
-  if edit @loaded is some(paperwork) {
-    for entry in @state.ledger.unfiled[earlier_entries..] { paperwork.add(entry) }
+  if edit @loaded is some(index) {
+    for entry in @state.record.unfiled[earlier_entries..] { index.add(entry) }
   }
 
-  @log.append(bytes.encode(Record.recorded_step(step)))
+  @log.append(bytes.encode(LogItem.accepted_step(step)))
   step_count.note(@folder, @state.steps_made())
   @log.checkpoint_if_due(put => {
     // Entries that can't be filed stay in the state, so the checkpoint keeps them.
@@ -198,6 +202,6 @@ pub fn Storage.apply(edit self, step: Step) {
     }
 
     @state.prune_timelines()
-    put(bytes.encode(Record.checkpoint(@state)))
+    put(bytes.encode(LogItem.checkpoint(@state)))
   })
 }

@@ -143,8 +143,8 @@ test "a step that's saved succeeds, even if it can't be counted" {
 }
 
 // These have good checksums, so only the replay can object to them.
-fn step_record(operator: Str, action: Action) -> List<u8> {
-  bytes.encode(Record.recorded_step(Step {
+fn step_item(operator: Str, action: Action) -> List<u8> {
+  bytes.encode(LogItem.accepted_step(Step {
     operator,
     transaction: "pump",
     action,
@@ -153,25 +153,23 @@ fn step_record(operator: Str, action: Action) -> List<u8> {
 }
 
 test "a saved step that's refused or can't be read isn't skipped, and isn't removed" {
-  bad = each(step_record("cy", :commit), step_record("ann", :commit_part(Set.of([9]))), [0xff])
-  var records: List<List<u8>> = [step_record("ann", :begin), bad]
-  if each(false, true) {
-    records.push(step_record("ann", :change("order", "new seal")))
-  }
+  bad = each(step_item("cy", :commit), step_item("ann", :commit_part(Set.of([9]))), [0xff])
+  var items: List<List<u8>> = [step_item("ann", :begin), bad]
+  if each(false, true) { items.push(step_item("ann", :change("order", "new seal"))) }
 
   var storage = create("plant")
-  for record in records { storage.log.append(record) }
+  for item in items { storage.log.append(item) }
   _ = take storage
 
   expect open("plant") fails error.Error { cause: :damaged, .. }
   expect create("plant") fails error.Error { cause: :damaged, .. }
   var kept = List<List<u8>>()
-  wal.read("plant", log_name, record => {
-    kept.push(record)
+  wal.read("plant", log_name, item => {
+    kept.push(item)
     true
   })
 
-  expect kept == records
+  expect kept == items
 }
 
 // The log sets room aside by writing zeros, which don't count. Nor does the record, which has to
@@ -258,7 +256,7 @@ test "a crash during a checkpoint loses no edit that was saved" with Witness = N
 }
 
 fn Storage.numbers_on_record(self) -> List<Int> {
-  @state.ledger.read_entries(@folder).map(entry => match entry {
+  @state.record.read_entries(@folder).map(entry => match entry {
     :committed(committed) => committed.number
     :inherited(_, _) => panic("this store has always had a record")
   })
@@ -297,8 +295,8 @@ test "whatever fails, each committed edit is on record once, and no open one is"
   expect Witness.numbers.all(number => committed.has(number))
 
   // Nothing that the failures left in the file stops the rest from being filed.
-  var ledger = copy reopened.state.ledger, writer = archive.Writer("plant")
-  expect ledger.file(edit writer) succeeds
+  var record = copy reopened.state.record, writer = record_file.Writer("plant")
+  expect record.file(edit writer) succeeds
 }
 
 test "entries that can't be filed stay on record, and are filed later" {
@@ -310,7 +308,7 @@ test "entries that can't be filed stay on record, and are filed later" {
     Disk.denied = if is_denied { ["plant/record"] } else { [] }
     with Witness = Notebook {} { commit_with_checkpoints() }
     reopened = open("plant")
-    expect (reopened.state.ledger.filed.size == 0) == is_denied
+    expect (reopened.state.record.filed.size == 0) == is_denied
     expect reopened.numbers_on_record() == List.filled_by(4 * (round + 1), at => at + 1)
   }
 }
@@ -363,7 +361,7 @@ fn cause(trouble: Trouble) {
 // These commits are enough to bring on a checkpoint.
 fn Storage.commit_some(edit self) {
   @log.set_checkpoint_size(1)
-  for _ in 0..@state.ledger.unfiled.size + 3 { @commit_one() }
+  for _ in 0..@state.record.unfiled.size + 3 { @commit_one() }
 }
 
 test "no trouble with the record stops the work, changes the file or loses an entry" (
@@ -389,7 +387,7 @@ test "no trouble with the record stops the work, changes the file or loses an en
   Disk.denied.clear()
   io.save("plant/record", whole)
   storage.commit_some()
-  expect storage.state.ledger.filed.size > whole.size
+  expect storage.state.record.filed.size > whole.size
   expect storage.numbers_on_record()
     == List.filled_by(storage.state.store.last_number, at => at + 1)
 }

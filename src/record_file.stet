@@ -8,7 +8,7 @@ import bytes
 import crc
 import error
 import io
-import ./entries { Entry }
+import ./record_entries { Entry }
 
 pub const file_name = "record"
 

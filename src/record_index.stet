@@ -1,20 +1,20 @@
 // The whole record in memory, arranged by document.
 import ./edits { Document, Number }
-import ./entries { Committed, Entry }
+import ./record_entries { Committed, Entry }
 
-pub type Paperwork {
+pub type RecordIndex {
   pub readonly inherited: Map<Document, Text>,
   // An edit can't commit ahead of an earlier one to its document, so each list's numbers rise.
   edits: Map<Document, List<Committed>>,
 }
 
-pub fn Paperwork.of(take entries: List<Entry>) -> Paperwork {
-  var paperwork = Paperwork { inherited: Map(), edits: Map() }
-  for entry in take entries { paperwork.add(entry) }
-  paperwork
+pub fn RecordIndex.of(take entries: List<Entry>) -> RecordIndex {
+  var index = RecordIndex { inherited: Map(), edits: Map() }
+  for entry in take entries { index.add(entry) }
+  index
 }
 
-pub fn Paperwork.add(edit self, take entry: Entry) {
+pub fn RecordIndex.add(edit self, take entry: Entry) {
   match take entry {
     :inherited(document, text) => @inherited[document] = text
     :committed(committed) => {
@@ -25,7 +25,7 @@ pub fn Paperwork.add(edit self, take entry: Entry) {
 }
 
 // Returns a document's committed edits, oldest first.
-pub fn Paperwork.edits_to(self, document: Str) -> [Committed] {
+pub fn RecordIndex.edits_to(self, document: Str) -> [Committed] {
   from self
 
   if @edits.get(document) is some(edits) { edits } else { [] }
@@ -36,13 +36,13 @@ pub fn Paperwork.edits_to(self, document: Str) -> [Committed] {
 // That's the newest one before it. While a read stands, its lock keeps others from editing the
 // document, and the transaction's own edit ends it. The one that was seen can't commit later than
 // its reader, or be dropped without it, so the answer never changes.
-pub fn Paperwork.seen_by(self, reader: Number, document: Str) -> Number? {
+pub fn RecordIndex.seen_by(self, reader: Number, document: Str) -> Number? {
   edits = @edits_to(document)
   edits[..edits.partition_point(each => each.number < reader)].last()?.number
 }
 
 // It's none for a deletion, and for any number that isn't a committed edit to the document.
-pub fn Paperwork.text_at(self, document: Str, number: Number) -> Text? {
+pub fn RecordIndex.text_at(self, document: Str, number: Number) -> Text? {
   committed = try @edits_to(document).first_where(each => each.number == number)
   committed.change.text
 }
@@ -51,7 +51,7 @@ pub fn Paperwork.text_at(self, document: Str, number: Number) -> Text? {
 pub data Stale { document: Document, reader: Number, source: Document, changed_by: Number }
 
 // Returns them in order of document, and then of source.
-pub fn Paperwork.stale(self) -> List<Stale> {
+pub fn RecordIndex.stale(self) -> List<Stale> {
   var found = List<Stale>()
   for document in @edits.keys().sorted() {
     newest = @edits_to(document).last() else continue

@@ -1,27 +1,27 @@
-// Words what's on record.
-import ./entries { Committed }
-import ./paperwork { Paperwork }
+// Words what's on record, for the commands `history` and `stale`.
+import ./record_entries { Committed }
+import ./record_index { RecordIndex }
 import ./wording
 
 // It's empty if the document has nothing on record.
-pub fn history(paperwork: Paperwork, document: Str, with_times: Bool) -> List<Text> {
+pub fn history(index: RecordIndex, document: Str, with_times: Bool) -> List<Text> {
   var lines = List<Text>()
-  if paperwork.inherited.get(document) is some(text) {
+  if index.inherited.get(document) is some(text) {
     lines.push("before the record: {wording.quoted(text)}")
   }
 
-  for committed in paperwork.edits_to(document) {
-    lines.append(entry_lines(paperwork, committed, with_times))
+  for committed in index.edits_to(document) {
+    lines.append(entry_lines(index, committed, with_times))
   }
 
   lines
 }
 
-fn entry_lines(paperwork: Paperwork, committed: Committed, with_time: Bool) -> List<Text> {
+fn entry_lines(index: RecordIndex, committed: Committed, with_time: Bool) -> List<Text> {
   change = committed.change
   var lines: List<Text> = [wording.heading(committed.number, change)]
   for document in change.reads.keys().sorted() {
-    lines.push(match paperwork.seen_by(committed.number, document) {
+    lines.push(match index.seen_by(committed.number, document) {
       some(seen) => "  read {document} as @{seen} left it"
       none => "  read {document}, with no edit on record"
     })
@@ -35,8 +35,8 @@ fn entry_lines(paperwork: Paperwork, committed: Committed, with_time: Bool) -> L
   lines
 }
 
-pub fn stale(paperwork: Paperwork) -> List<Text> {
-  found = paperwork.stale()
+pub fn stale(index: RecordIndex) -> List<Text> {
+  found = index.stale()
   if found.is_empty() { return ["nothing is stale"] }
   found.map(
     each => "{each.document}: @{each.reader} read {each.source}, since changed by @{each.changed_by}"

@@ -1,18 +1,23 @@
-// Puts each committed edit on record. The record is the entries that are filed in the archive, and
-// then those that aren't yet. It's in the order of the commits, and of the edits within each.
+// The permanent record has an entry for each committed edit, in the order of the commits, and of
+// the edits within each. The older entries are filed, and the newer are still part of the state.
+//
+// - record_entries says what an entry holds.
+// - record_file keeps those that are filed.
+// - record_index arranges them all by document, for looking things up.
+// - record_reports words the replies of `history` and `stale`.
 import bytes { Bytes }
-import ./archive { Extent }
 import ./edits { Document, Edit, Edits, Number, in_order }
-import ./entries { Committed, Entry }
+import ./record_entries { Committed, Entry }
+import ./record_file { Extent }
 import ./steps { Step }
 
-pub type Ledger { pub readonly filed: Extent, pub readonly unfiled: List<Entry> }
+pub type PermanentRecord { pub readonly filed: Extent, pub readonly unfiled: List<Entry> }
 
-pub Ledger is Bytes
+pub PermanentRecord is Bytes
 
 // Starts the record of a store that already has these documents.
-pub fn Ledger.new(documents: Map<Document, Text>) -> Ledger {
-  Ledger {
+pub fn PermanentRecord.new(documents: Map<Document, Text>) -> PermanentRecord {
+  PermanentRecord {
     filed: Extent {},
     unfiled: documents.map((document, text) => Entry.inherited(document, text)),
   }
@@ -37,8 +42,8 @@ pub spec fn has_rising_numbers(entries: [Entry]) -> Bool {
   }
 }
 
-// Notes the edits that a step has committed.
-pub fn Ledger.record(edit self, step: Step, take committed: Edits) {
+// Adds an entry for each edit that a step has committed.
+pub fn PermanentRecord.add(edit self, step: Step, take committed: Edits) {
   spec kept = (old @unfiled).size
   claim @filed == old @filed
     and kept <= @unfiled.size
@@ -74,16 +79,18 @@ pub fn Ledger.record(edit self, step: Step, take committed: Edits) {
   }
 }
 
-// Moves the unfiled entries to the archive.
-pub fn Ledger.file(edit self, edit writer: archive.Writer) {
+// Moves the unfiled entries to the record's file.
+pub fn PermanentRecord.file(edit self, edit writer: record_file.Writer) {
   // They leave the state only once they're on disk.
   claim if fails { identical(self, old self) }
-  claim if succeeds { archive.Writer.add(_, old @filed, old @unfiled) returned _ }
+  claim if succeeds {
+    record_file.Writer.add(_, old @filed, old @unfiled) returned _
+  }
 
   @filed = writer.add(@filed, @unfiled)
   @unfiled.clear()
 }
 
-pub fn Ledger.read_entries(self, folder: Path) -> List<Entry> {
-  archive.read(folder, @filed) + @unfiled
+pub fn PermanentRecord.read_entries(self, folder: Path) -> List<Entry> {
+  record_file.read(folder, @filed) + @unfiled
 }
