@@ -8,6 +8,7 @@ import ./desk
 import ./record_file
 import ./script
 import ./state { State }
+import ./step_log
 import ./steps { Refusal }
 import ./storage { Storage }
 import ./wording
@@ -17,7 +18,7 @@ import ./wording
 claim before desk.execute(_, _, _) { wal.BlockingLog.append never failed }
 
 // The store changes only by a step that's being saved, or by one that was.
-claim never uses State.apply except [Storage.apply, storage.replay]
+claim never uses State.apply except [Storage.apply, step_log.replay]
 claim never uses wal.BlockingLog.append except [Storage.apply]
 
 // Keeps documents in transactions that outlive restarts, and can be split and handed over.

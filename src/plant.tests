@@ -2,7 +2,7 @@
 // "plant", and each command or script is a restart.
 import server/scenarios { CommandResult, read_file_bytes, run_command }
 import ./main
-import ./storage { checkpoint_bytes }
+import ./step_log { checkpoint_bytes }
 
 pub fn with_empty_store(scene: fn()) {
   scenarios.run(main.main, autostart: false, () => {

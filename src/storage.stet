@@ -1,9 +1,5 @@
-// Keeps the state in a folder, as a write-ahead log of the steps that were accepted.
-//
-// Each step is a single item. So a handover's commit, its new owner and its locks reach the disk
-// together or not at all, and recovery has nothing to undo. A commit's entries on the record come
-// from that same step, and are filed just before a checkpoint replaces it.
-import bytes { Bytes }
+// Keeps the state in a folder: opens a store, and saves each step that it accepts.
+import bytes
 import error
 import io
 import server/wal
@@ -12,25 +8,8 @@ import ./record_index { RecordIndex }
 import ./stand_in { StandIn }
 import ./state { State }
 import ./step_count
+import ./step_log { LogItem }
 import ./steps { Step }
-
-const log_name = "steps"
-const log_files: List<Text> = ["{log_name}.0", "{log_name}.1"]
-
-// Every command starts by replaying the log, so it's kept shorter than a server's would be.
-pub const checkpoint_bytes = 64 * 1024
-
-// From time to time the log starts again with a checkpoint, which replaces the steps before it.
-// Steps are replayed by today's rules, so those have to go on accepting whatever they once did.
-//
-// Only builds from before the record saved `old_step`. They can't read `accepted_step`, which stops
-// them from replacing it with a checkpoint that leaves out its entries.
-type LogItem = accepted_step(Step) | checkpoint(State) | old_step(Step)
-
-LogItem is Bytes {
-  is_saved = true
-  accepted_step as "recorded_step", old_step as "step"
-}
 
 // An open store. Other runs wait until it's dropped. `lock` is last so that it outlasts the log,
 // which would turn another run away.
@@ -51,7 +30,7 @@ pub fn create(folder: Path) -> Storage {
 
 // Fails if there's no store, so that a mistyped folder can't pass for one with no open work.
 pub fn open(folder: Path) -> Storage {
-  if not has_log(folder) {
+  if not step_log.exists(folder) {
     fail error.other("there's no store in that folder, and `init` makes one")
   }
 
@@ -73,32 +52,26 @@ fn recover(folder: Path) -> Storage {
   lock = io.lock("{folder}/")
   state = inspect(folder)
 
-  // The lock has kept others out, so these are the items that have just been replayed.
-  var log = wal.open_blocking(folder, log_name, _ => true)
-  log.set_checkpoint_size(checkpoint_bytes)
+  // The lock has kept others out, so the log is still as it was found.
+  log = step_log.open_to_write(folder)
   Storage { state, loaded: none, folder, record_writer: record_file.Writer(folder), log, lock }
 }
 
 // Reads the store, and fails if it mustn't be opened. This has to come first, since opening a log
 // that has lost its end rewrites it, and the whole file would then be erased as the older one.
 fn inspect(folder: Path) -> State {
-  if not has_log(folder) {
+  if not step_log.exists(folder) {
     check_names_are_free(folder)
     return State()
   }
 
-  state = read_log(folder)
+  state = step_log.read(folder)
   step_count.check(folder, state.steps_made())
   record_file.check(folder, state.record.filed) catch e {
     Log.line("handover: warning: {e}. The log keeps new entries until the whole file is put back")
   }
 
   state
-}
-
-// Empty files don't count, since opening them would start a new store.
-fn has_log(folder: Path) -> Bool {
-  log_files.any(name => io.stat("{folder}/{name}") is some(found) and found.size > 0)
 }
 
 fn check_names_are_free(folder: Path) {
@@ -109,55 +82,6 @@ fn check_names_are_free(folder: Path) {
       )
     }
   }
-}
-
-fn read_log(folder: Path) -> State {
-  // Opening a log takes a missing file for an empty one, but `wal.read` has to find both.
-  missing = log_files.filter(name => not io.exists("{folder}/{name}"))
-  _stand_ins = missing.map(name => StandIn("{folder}/{name}"))
-  var state = State(), was_replayed = true
-  wal.read(folder, log_name, item => {
-    was_replayed = replay(edit state, item)
-    was_replayed
-  }) catch e {
-    if e.cause is not :damaged or not was_replayed { fail e }
-
-    // For this, the library's message names no file and gives no advice.
-    fail error.failed(
-      "the journal is damaged, in steps.0 or steps.1. Keep both files unchanged, and restore a backup",
-      :damaged,
-      :store,
-    )
-  }
-
-  state
-}
-
-// Returning false keeps the store from opening.
-fn replay(edit state: State, encoded: [u8]) -> Bool {
-  // No item is skipped: one that can't be read, or that the rules refuse, stops the replay.
-  claim result == match bytes.try_decode<LogItem>(encoded) {
-    some(:accepted_step(_) | :old_step(_)) => State.apply returned _
-    some(:checkpoint(_)) => true
-    none => false
-  }
-
-  // A step is made once, just as it was saved, and a checkpoint replaces all that came before it.
-  claim State.apply.calls.size <= 1
-  claim before State.apply(_, step) {
-    bytes.try_decode<LogItem>(encoded) is some(:accepted_step(saved) | :old_step(saved))
-      and saved == step
-  }
-
-  claim if bytes.try_decode<LogItem>(encoded) is some(:checkpoint(saved)) { state == saved }
-
-  item = bytes.try_decode<LogItem>(encoded) else return false
-  match take item {
-    :accepted_step(step) | :old_step(step) => state.apply(step) catch _ { return false }
-    :checkpoint(saved) => state = saved
-  }
-
-  true
 }
 
 // Looks at the whole record. A run only reads its file once, however often its script looks.

@@ -1,5 +1,6 @@
 import sim
 import system { FakeDisk }
+import ./step_log { checkpoint_bytes, log_name }
 import ./steps { Action, Refusal }
 
 with Fs, Disk, FileInfo, FileControl = FakeDisk.new()
