@@ -1,8 +1,8 @@
 // Keeps the state in a folder: opens a store, and saves each step that it accepts.
 import bytes
-import error
 import io
 import server/wal
+import ./folder_checks { check_files_agree, check_has_store, check_names_are_free }
 import ./record_file
 import ./record_index { RecordIndex }
 import ./stand_in { StandIn }
@@ -25,19 +25,16 @@ pub unique type Storage {
 // Opens the store in `folder`, and makes an empty one if there's none.
 pub fn create(folder: Path) -> Storage {
   io.make_folders(folder)
-  recover(folder)
+  open_or_make(folder)
 }
 
-// Fails if there's no store, so that a mistyped folder can't pass for one with no open work.
+// Fails if there's no store.
 pub fn open(folder: Path) -> Storage {
-  if not step_log.exists(folder) {
-    fail error.other("there's no store in that folder, and `init` makes one")
-  }
-
-  recover(folder)
+  check_has_store(folder)
+  open_or_make(folder)
 }
 
-fn recover(folder: Path) -> Storage {
+fn open_or_make(folder: Path) -> Storage {
   // A refusal changes no file: only opening the log can, and nothing is refused after that.
   claim never uses files except [
     files.read,
@@ -47,41 +44,30 @@ fn recover(folder: Path) -> Storage {
     wal.open_blocking,
   ]
   claim if fails { wal.open_blocking never returned _ }
-  claim before wal.open_blocking(_, _, _) { inspect returned _ }
+
+  // The checks have to come first, since opening a log that has lost its end rewrites it. If the
+  // whole file were then put back, it would be erased as the older one.
+  claim before wal.open_blocking(_, _, _) {
+    recover returned _ or (step_log.exists returned false and check_names_are_free returned _)
+  }
 
   lock = io.lock("{folder}/")
-  state = inspect(folder)
+  state = if step_log.exists(folder) { recover(folder) } else { start_empty(folder) }
 
   // The lock has kept others out, so the log is still as it was found.
   log = step_log.open_to_write(folder)
   Storage { state, loaded: none, folder, record_writer: record_file.Writer(folder), log, lock }
 }
 
-// Reads the store, and fails if it mustn't be opened. This has to come first, since opening a log
-// that has lost its end rewrites it, and the whole file would then be erased as the older one.
-fn inspect(folder: Path) -> State {
-  if not step_log.exists(folder) {
-    check_names_are_free(folder)
-    return State()
-  }
-
+fn recover(folder: Path) -> State {
   state = step_log.read(folder)
-  step_count.check(folder, state.steps_made())
-  record_file.check(folder, state.record.filed) catch e {
-    Log.line("handover: warning: {e}. The log keeps new entries until the whole file is put back")
-  }
-
+  check_files_agree(folder, state)
   state
 }
 
-fn check_names_are_free(folder: Path) {
-  for name in [record_file.file_name, step_count.file_name] {
-    if io.exists("{folder}/{name}") {
-      fail error.other(
-        "that folder has no log, but has a file called {name}, which a new store would write over. Move it elsewhere or choose another folder. If it's a lost store's, restore steps.0 and steps.1 instead"
-      )
-    }
-  }
+fn start_empty(folder: Path) -> State {
+  check_names_are_free(folder)
+  State()
 }
 
 // Looks at the whole record. A run only reads its file once, however often its script looks.

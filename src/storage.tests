@@ -1,3 +1,4 @@
+import error
 import sim
 import system { FakeDisk }
 import ./step_log { checkpoint_bytes, log_name }
