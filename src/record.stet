@@ -4,6 +4,7 @@
 // - record_entries says what an entry holds.
 // - record_file keeps those that are filed.
 // - record_index arranges them all by document, for looking things up.
+// - record_cache keeps that index from one command of a script to the next.
 // - record_reports words the replies of `history` and `stale`.
 import bytes { Bytes }
 import ./edits { Document, Edit, Edits, Number, in_order }

@@ -3,6 +3,7 @@ import bytes
 import io
 import server/wal
 import ./folder_checks { check_files_agree, check_has_store, check_names_are_free }
+import ./record_cache { RecordCache }
 import ./record_file
 import ./record_index { RecordIndex }
 import ./stand_in { StandIn }
@@ -15,8 +16,8 @@ import ./steps { Step }
 // which would turn another run away.
 pub unique type Storage {
   pub readonly state: State,
-  loaded: RecordIndex?,  // The record, once a command has asked for it.
   folder: Path,
+  record_cache: RecordCache,
   record_writer: record_file.Writer,
   log: wal.BlockingLog,
   lock: io.Lock,
@@ -56,7 +57,14 @@ fn open_or_make(folder: Path) -> Storage {
 
   // The lock has kept others out, so the log is still as it was found.
   log = step_log.open_to_write(folder)
-  Storage { state, loaded: none, folder, record_writer: record_file.Writer(folder), log, lock }
+  Storage {
+    state,
+    folder,
+    record_cache: RecordCache(),
+    record_writer: record_file.Writer(folder),
+    log,
+    lock,
+  }
 }
 
 fn recover(folder: Path) -> State {
@@ -70,13 +78,9 @@ fn start_empty(folder: Path) -> State {
   State()
 }
 
-// Looks at the whole record. A run only reads its file once, however often its script looks.
+// Looks at the whole record.
 pub fn Storage.consult<R: Owned>(edit self, look: fn(RecordIndex) -> R) -> R {
-  if @loaded is none {
-    @loaded = RecordIndex.of(@state.record.read_entries(@folder))
-  }
-
-  look(@loaded else panic("it has just been loaded"))
+  @record_cache.consult(@state.record, @folder, look)
 }
 
 // Returns once the step is on disk. After any failure but a Refusal the state is ahead of the disk,
@@ -97,14 +101,25 @@ pub fn Storage.apply(edit self, step: Step) {
   // A count that got ahead of the log would keep a sound store from opening.
   claim before step_count.note(_, _) { wal.BlockingLog.append returned _ }
 
+  @apply_in_memory(step)
+  @save(step)
+  @checkpoint_if_due()
+}
+
+fn Storage.apply_in_memory(edit self, step: Step) {
   earlier_entries = @state.record.unfiled.size
   @state.apply(step)
-  if edit @loaded is some(index) {
-    for entry in @state.record.unfiled[earlier_entries..] { index.add(entry) }
-  }
+  @record_cache.catch_up(@state.record.unfiled[earlier_entries..])
+}
 
+fn Storage.save(edit self, step: Step) {
   @log.append(bytes.encode(LogItem.accepted_step(step)))
   step_count.note(@folder, @state.steps_made())
+}
+
+// Every command loads the checkpoint, so it leaves out what it can: the record's entries are filed
+// first, and the timelines of closed transactions are forgotten.
+fn Storage.checkpoint_if_due(edit self) {
   @log.checkpoint_if_due(put => {
     // Entries that can't be filed stay in the state, so the checkpoint keeps them.
     @state.file_entries(edit @record_writer) catch e {
