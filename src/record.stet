@@ -81,14 +81,14 @@ pub fn PermanentRecord.add(edit self, step: Step, take committed: Edits) {
 }
 
 // Moves the unfiled entries to the record's file.
-pub fn PermanentRecord.file(edit self, edit writer: record_file.Writer) {
+pub fn PermanentRecord.file(edit self, folder: Path, edit writer: record_file.Writer) {
   // They leave the state only once they're on disk.
   claim if fails { identical(self, old self) }
   claim if succeeds {
-    record_file.Writer.add(_, old @filed, old @unfiled) returned _
+    record_file.Writer.add(_, _, old @filed, old @unfiled) returned _
   }
 
-  @filed = writer.add(@filed, @unfiled)
+  @filed = writer.add(folder, @filed, @unfiled)
   @unfiled.clear()
 }
 

@@ -30,13 +30,13 @@ pub Unreadable is Shown {
   }
 }
 
-// `left_as` saves a long script from reading the whole file each time that it adds to it.
-pub type Writer { folder: Path, left_as: io.Stat? }
+// `left_as` is how the file stood when this run last added to it.
+pub type Writer { left_as: io.Stat? }
 
-pub fn Writer.new(folder: Path) -> Writer { Writer { folder, left_as: none } }
+pub fn Writer.new() -> Writer { Writer { left_as: none } }
 
 // Adds the entries after `filed`, and returns the new extent once they're on disk.
-pub fn Writer.add(edit self, filed: Extent, entries: [Entry]) -> Extent {
+pub fn Writer.add(edit self, folder: Path, filed: Extent, entries: [Entry]) -> Extent {
   claim if succeeds and not entries.is_empty() { io.File.sync returned _ }
   claim before io.File.sync(_) { io.File.write_at returned _ }
 
@@ -48,11 +48,8 @@ pub fn Writer.add(edit self, filed: Extent, entries: [Entry]) -> Extent {
   var encoded = List<u8>()
   for entry in entries { bytes.encode_to(entry, edit encoded) }
 
-  file = io.open_to_write("{@folder}/{file_name}", create: filed.size == 0)
-  if @left_as != file.stat() and extent_of(file, filed.size) != filed { fail Unreadable.damaged }
-  if filed.size == 0 and not is_torn_copy(file, encoded) {
-    fail error.other("the file {file_name} holds something else, so move it out of the folder")
-  }
+  file = io.open_to_write("{folder}/{file_name}", create: filed.size == 0)
+  @check_may_add(file, filed, encoded)
 
   // If a sync has failed, what it covered could be lost even after it's written again.
   file.resize(filed.size)
@@ -62,14 +59,30 @@ pub fn Writer.add(edit self, filed: Extent, entries: [Entry]) -> Extent {
   filed.followed_by(encoded)
 }
 
-fn extent_of(file: io.File, max_bytes: Size) -> Extent {
+// Fails if adding to the file could lose entries, or destroy what someone else wrote.
+fn Writer.check_may_add(self, file: io.File, filed: Extent, encoded: [u8]) {
+  if not @finds_intact(file, filed) { fail Unreadable.damaged }
+
+  // Until something is filed, there's no checksum to show that the file is this store's.
+  is_ours = filed.size > 0 or is_torn_copy(file, encoded)
+  if not is_ours {
+    fail error.other("the file {file_name} holds something else, so move it out of the folder")
+  }
+}
+
+// Whether the file still begins with all that was filed.
+fn Writer.finds_intact(self, file: io.File, filed: Extent) -> Bool {
+  // This saves a long script from reading the whole file each time that it adds to it.
+  if @left_as == file.stat() { return true }
+
   var found = Extent {}
-  file.read_with(max_bytes: max_bytes, chunk => { found = found.followed_by(chunk) })
-  found
+  file.read_with(max_bytes: filed.size, chunk => { found = found.followed_by(chunk) })
+  found == filed
 }
 
 // Whether the file has nothing but what a write of these bytes could have left, if it was cut
-// short.
+// short. After a power cut, a file can have its new size though some of its blocks never reached
+// the disk. Those read as zeros, so a zero may stand for any byte.
 fn is_torn_copy(file: io.File, encoded: [u8]) -> Bool {
   found = file.read_all(encoded.size) catch io.Error { reason: :too_large, .. } { return false }
   for at, byte in found {

@@ -4,8 +4,8 @@ with Fs, Disk, FileInfo, FileControl = FakeDisk.new()
 
 // Each call stands for a new run.
 fn add(folder: Path, filed: Extent, entries: [Entry]) -> Extent {
-  var writer = Writer(folder)
-  writer.add(filed, entries)
+  var writer = Writer()
+  writer.add(folder, filed, entries)
 }
 
 fn texts(documents: [Str]) -> List<Entry> {

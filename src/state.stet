@@ -92,7 +92,9 @@ pub fn State.apply(edit self, step: Step) {
 
 pub fn State.prune_timelines(edit self) { @timelines.prune() }
 
-pub fn State.file_entries(edit self, edit writer: record_file.Writer) { @record.file(edit writer) }
+pub fn State.file_entries(edit self, folder: Path, edit writer: record_file.Writer) {
+  @record.file(folder, edit writer)
+}
 
 // Returns those of the edits that the step picks out which are in its transaction.
 fn chosen_edits(store: Store, step: Step) -> List<ChosenEdit> {

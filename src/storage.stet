@@ -61,7 +61,7 @@ fn open_or_make(folder: Path) -> Storage {
     state,
     folder,
     record_cache: RecordCache(),
-    record_writer: record_file.Writer(folder),
+    record_writer: record_file.Writer(),
     log,
     lock,
   }
@@ -96,7 +96,7 @@ pub fn Storage.apply(edit self, step: Step) {
   claim before wal.BlockingLog.checkpoint_if_due(_, _) { wal.BlockingLog.append returned _ }
 
   // The record's file is never ahead of the log.
-  claim before record_file.Writer.add(_, _, _) { wal.BlockingLog.append returned _ }
+  claim before record_file.Writer.add(_, _, _, _) { wal.BlockingLog.append returned _ }
 
   // A count that got ahead of the log would keep a sound store from opening.
   claim before step_count.note(_, _) { wal.BlockingLog.append returned _ }
@@ -122,7 +122,7 @@ fn Storage.save(edit self, step: Step) {
 fn Storage.checkpoint_if_due(edit self) {
   @log.checkpoint_if_due(put => {
     // Entries that can't be filed stay in the state, so the checkpoint keeps them.
-    @state.file_entries(edit @record_writer) catch e {
+    @state.file_entries(@folder, edit @record_writer) catch e {
       Log.line("handover: the step was saved, but the record will have to be filed later: {e}")
     }
 

@@ -297,8 +297,8 @@ test "whatever fails, each committed edit is on record once, and no open one is"
   expect Witness.numbers.all(number => committed.has(number))
 
   // Nothing that the failures left in the file stops the rest from being filed.
-  var record = copy reopened.state.record, writer = record_file.Writer("plant")
-  expect record.file(edit writer) succeeds
+  var record = copy reopened.state.record, writer = record_file.Writer()
+  expect record.file("plant", edit writer) succeeds
 }
 
 test "entries that can't be filed stay on record, and are filed later" {
