@@ -1,5 +1,5 @@
 // Finds how a transaction's edits depend on each other, and suggests the extra edits that a part
-// needs. This only advises: early_commit and Work decide whether a part is valid.
+// needs. This only advises: parts.stet decides whether a part is valid.
 import ./edits { Document, Edits, Number, in_order }
 
 pub type Cause = read_its_text | overwrote_it | replaced_what_it_read

@@ -1,5 +1,6 @@
-import ./early_commit
+import ./parts { can_commit }
 import ./samples { edits_of }
+import ./work { Work }
 
 test "each kind of dependency is found, with its document" {
   expect links(edits_of(["isolation", "permit isolation", "isolation"])) == [
@@ -32,10 +33,11 @@ fn Sketch.text(self) -> Text {
 }
 
 fn is_valid(edits: Edits, part: Set<Number>, purpose: Purpose) -> Bool {
+  work = Work.of(edits)
   rest = Set.of(edits.keys()).difference(part)
   match purpose {
-    :commit => early_commit.is_allowed(edits, part)
-    :split => early_commit.is_allowed(edits, part) and early_commit.is_allowed(edits, rest)
+    :commit => can_commit(work, part)
+    :split => can_commit(work, part) and can_commit(work, rest)
     :drop => rest.all(reader => not part.has_any(seen_by(edits, reader)))
   }
 }

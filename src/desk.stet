@@ -2,6 +2,7 @@
 import ./commands { Choice, Command }
 import ./dependencies
 import ./edits { Document, Edits, Number, Operator }
+import ./parts
 import ./record_reports
 import ./sheet
 import ./steps { Action, Refusal, Step }
@@ -77,7 +78,7 @@ pub fn execute(edit storage: Storage, operator: Operator?, command: Command) -> 
     :check(name, choices, options) => {
       purpose: dependencies.Purpose = if options.split { :split } else { :commit }
       part = choose(storage.state.store, name, choices, purpose, with_extras: false)
-      storage.state.store.check_part(name, part, purpose)
+      parts.check(name, work_of(storage.state.store, name), part, purpose)
       verdict = if options.split { "can be split off" } else { "can commit early" }
       ["{name}: {wording.numbers(part.keys())} {verdict}"]
     }

@@ -31,17 +31,6 @@ pub spec fn clash(one: Edit, other: Edit) -> Bool {
   one.document == other.document or one.reads.has(other.document) or other.reads.has(one.document)
 }
 
-// Whether no edit in `part` depends on an edit outside it.
-pub spec fn is_self_contained(edits: Edits, part: Set<Number>) -> Bool {
-  every later, inside in edits {
-    every earlier, outside in edits {
-      if part.has(later) and not part.has(earlier) and earlier < later {
-        not clash(inside, outside)
-      }
-    }
-  }
-}
-
 // Returns the edits' numbers, oldest first.
 pub fn in_order(edits: Edits) -> List<Number> {
   claim every number: Number { result.has(number) == edits.has(number) }

@@ -1,11 +1,8 @@
 // The committed documents and the open transactions. `apply` is the only way to change them.
 import bytes { Bytes }
-import ./dependencies { Purpose }
-import ./early_commit
-import ./edits {
-  Document, Edit, Edits, Number, Operator, clash, in_order, is_passed_on, is_self_contained,
-}
+import ./edits { Document, Edit, Edits, Number, Operator, clash, in_order, is_passed_on }
 import ./locks { Locks, fewer_stay_compatible, is_within }
+import ./parts { may_go }
 import ./steps { Name, Refusal, Step, commits, discards, holder_after }
 import ./work { Work }
 
@@ -162,10 +159,10 @@ spec fn Store.allows(self, step: Step) -> Bool {
     :begin => false
     :read(documents) => @may_read(name, documents)
     :change(document, _) | :old_write(document, _) => @may_write(name, document)
-    :commit_part(part) | :hand_over(_, part) => transaction.work.may_commit(part)
-    :split(part, into, _) => not @open.has(into) and transaction.work.may_split_off(part)
+    :commit_part(part) | :hand_over(_, part) => may_go(transaction.work, part, :commit)
+    :split(part, into, _) => not @open.has(into) and may_go(transaction.work, part, :split)
     :join(other) => other != name and @owner_of(other) == step.operator
-    :drop(part) => transaction.work.may_drop(part)
+    :drop(part) => may_go(transaction.work, part, :drop)
     :release_reads | :commit | :abort => true
   }
 }
@@ -432,31 +429,9 @@ fn Store.commit(edit self, name: Str) -> Edits {
   closed.work.into_edits()
 }
 
-// Refuses if the part and the rest can't go their own ways.
-pub fn Store.check_part(self, name: Str, part: Set<Number>, purpose: Purpose) {
-  require @open.has(name)
-
-  claim if purpose is :commit { succeeds == @open[name].work.may_commit(part) }
-  claim if purpose is :split { succeeds == @open[name].work.may_split_off(part) }
-  claim if purpose is :drop { succeeds == @open[name].work.may_drop(part) }
-
-  work = @open[name].work
-  for number in part {
-    if not work.edits.has(number) { fail Refusal.no_such_edit(name, number) }
-  }
-
-  match purpose {
-    :commit => if not early_commit.is_allowed(work.edits, part) {
-      fail Refusal.needs_extras(dependencies.extras(work.edits, part, :commit))
-    }
-    :split => if not work.can_separate(part) { fail split_refusal(name, work, part) }
-    :drop => if not work.can_do_without(part) { fail drop_refusal(name, work, part) }
-  }
-}
-
 fn Store.commit_part(edit self, name: Str, part: Set<Number>) -> Edits {
   spec before = (old @open)[name].work.edits
-  claim succeeds == (old @open)[name].work.may_commit(part)
+  claim succeeds == may_go((old @open)[name].work, part, :commit)
   claim if fails { identical(self, old self) }
   claim @owner_of(name) == (old self).owner_of(name)
   claim if succeeds {
@@ -501,7 +476,7 @@ fn Store.commit_part(edit self, name: Str, part: Set<Number>) -> Edits {
       or any number, change in before { part.has(number) and change.document == document }
   }
 
-  @check_part(name, part, :commit)
+  parts.check(name, @open[name].work, part, :commit)
   finished = @open[name].work.remove(part)
   proof may_hold_fewer(old self, name, @open[name].work.locks)
   publish(edit @documents, finished.edits)
@@ -531,7 +506,7 @@ fn Store.give(edit self, name: Str, receiver: Operator) {
 
 fn Store.split(edit self, name: Str, part: Set<Number>, into: Str, owner: Str) {
   spec before = (old @open)[name].work.edits
-  claim succeeds == (not (old @open).has(into) and (old @open)[name].work.may_split_off(part))
+  claim succeeds == (not (old @open).has(into) and may_go((old @open)[name].work, part, :split))
   claim if fails { identical(self, old self) }
   claim if succeeds {
     @open.get(into) is some(moved) and @open.get(name) is some(rest) and every number: Number {
@@ -560,7 +535,7 @@ fn Store.split(edit self, name: Str, part: Set<Number>, into: Str, owner: Str) {
   }
 
   if @open.has(into) { fail Refusal.already_open(into) }
-  @check_part(name, part, :split)
+  parts.check(name, @open[name].work, part, :split)
   var moved = @open[name].work.remove(part)
   moved.pass_on(@open[name].owner, owner)
   spec rest = @open[name].work
@@ -568,18 +543,6 @@ fn Store.split(edit self, name: Str, part: Set<Number>, into: Str, owner: Str) {
   proof may_hold_fewer(old self, name, rest.locks)
   proof fewer_stay_compatible(moved.locks, moved.locks, rest.locks)
   @open[into] = Transaction { owner, work: moved }
-}
-
-// Says why the locks of a part conflict with those of the rest. A standing read comes first, since
-// the extras wouldn't be enough while it's there.
-fn split_refusal(name: Str, work: Work, part: Set<Number>) -> Refusal {
-  extras = dependencies.extras(work.edits, part, :split)
-  for number in part.keys() + extras.map(extra => extra.number) {
-    document = work.edits[number].document
-    if work.standing_reads.has(document) { return :standing_read(name, document) }
-  }
-
-  :needs_extras(extras)
 }
 
 fn Store.join(edit self, name: Str, other_name: Str) {
@@ -614,7 +577,7 @@ fn Store.join(edit self, name: Str, other_name: Str) {
 
 fn Store.drop_part(edit self, name: Str, part: Set<Number>) {
   spec before = (old @open)[name]
-  claim succeeds == before.work.may_drop(part)
+  claim succeeds == may_go(before.work, part, :drop)
   claim if fails { identical(self, old self) }
   claim every other: Name {
     other == name or identical(@open.get(other), (old @open).get(other))
@@ -635,24 +598,9 @@ fn Store.drop_part(edit self, name: Str, part: Set<Number>) {
       }
   }
 
-  @check_part(name, part, :drop)
+  parts.check(name, @open[name].work, part, :drop)
   _ = @open[name].work.remove(part)
   proof may_hold_fewer(old self, name, @open[name].work.locks)
-}
-
-// Says what has read the part. As for a split, a standing read comes first. It saw the newest edit
-// to its document, so the older ones are free to go.
-fn drop_refusal(name: Str, work: Work, part: Set<Number>) -> Refusal {
-  extras = dependencies.extras(work.edits, part, :drop)
-  newest = Map.of(in_order(work.edits), number => (work.edits[number].document, number))
-  for number in part.keys() + extras.map(extra => extra.number) {
-    document = work.edits[number].document
-    if work.standing_reads.has(document) and newest[document] == number {
-      return :standing_read(name, document)
-    }
-  }
-
-  :needs_extras(extras)
 }
 
 fn publish(edit documents: Map<Document, Text>, edits: Edits) {

@@ -1,3 +1,4 @@
+import ./dependencies
 import ./steps { Action }
 
 fn Store.act(edit self, operator: Str, transaction: Str, action: Action) {

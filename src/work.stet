@@ -1,9 +1,8 @@
 // The unfinished edits of one transaction, kept together with their locks.
 import bytes { Bytes }
-import ./edits {
-  Document, Edit, Edits, Number, Operator, clash, in_order, is_passed_on, is_self_contained,
-}
+import ./edits { Document, Edit, Edits, Number, Operator, clash, in_order, is_passed_on }
 import ./locks { Locks, covers, is_within }
+import ./parts { may_split_off }
 
 pub type Work {
   pub readonly edits: Edits,
@@ -35,36 +34,6 @@ pub spec fn Work.has_no_spare_lock(self) -> Bool {
     }
 }
 
-pub spec fn Work.may_commit(self, part: Set<Number>) -> Bool {
-  (every number in part { @edits.has(number) }) and is_self_contained(@edits, part)
-}
-
-pub spec fn Work.may_split_off(self, part: Set<Number>) -> Bool {
-  (every number in part { @edits.has(number) }) and @is_separable(part)
-}
-
-pub spec fn Work.may_drop(self, part: Set<Number>) -> Bool {
-  (every number in part { @edits.has(number) }) and @is_unread(part)
-}
-
-// Neither side depends on the other, and the part has no edit to what was read for the next one.
-pub spec fn Work.is_separable(self, part: Set<Number>) -> Bool {
-  every number, moved in @edits {
-    if part.has(number) {
-      not @standing_reads.has(moved.document)
-        and every other, left in @edits { part.has(other) or not clash(moved, left) }
-    }
-  }
-}
-
-// No standing read, and no edit outside the part, saw the result of an edit in it.
-pub spec fn Work.is_unread(self, part: Set<Number>) -> Bool {
-  every source in part {
-    not @was_seen_by_standing_read(source)
-      and every reader, _ in @edits { part.has(reader) or not @was_seen_by(source, reader) }
-  }
-}
-
 // Each of its reads that saw an edit in the earlier work still leads to that edit.
 pub spec fn Work.keeps_what_it_saw_in(self, earlier: Work) -> Bool {
   every source, _ in earlier.edits {
@@ -76,13 +45,13 @@ pub spec fn Work.keeps_what_it_saw_in(self, earlier: Work) -> Bool {
 }
 
 // An edit ends the read of its document, so one that still stands saw the newest.
-spec fn Work.was_seen_by_standing_read(self, source: Number) -> Bool {
+pub spec fn Work.was_seen_by_standing_read(self, source: Number) -> Bool {
   @edits.get(source) is some(seen)
     and @standing_reads.has(seen.document)
     and every later, other in @edits { later <= source or other.document != seen.document }
 }
 
-spec fn Work.was_seen_by(self, source: Number, reader: Number) -> Bool {
+pub spec fn Work.was_seen_by(self, source: Number, reader: Number) -> Bool {
   source < reader
     and @edits.get(source) is some(seen)
     and @edits.get(reader) is some(change)
@@ -102,7 +71,7 @@ proof fn locks_conflict_as_work_does(part: Work, rest: Work) {
 }
 
 // Holds just the locks that these edits need.
-fn Work.of(take edits: Edits) -> Work {
+pub fn Work.of(take edits: Edits) -> Work {
   locks = Locks.of(edits)
   Work { edits, standing_reads: Set(), locks }
 }
@@ -211,66 +180,6 @@ pub fn Work.latest(self, document: Str) -> read Edit? {
   @edits.get(try numbers.max())
 }
 
-pub fn Work.can_separate(self, part: Set<Number>) -> Bool {
-  claim result == @is_separable(part)
-
-  moving = Locks.of(@edits.filter((number, _) => part.has(number)))
-  not moving.writes.has_any(@standing_reads)
-    and @edits.all((number, left) => part.has(number) or not moving.blocks_edit(left))
-}
-
-pub fn Work.can_do_without(self, part: Set<Number>) -> Bool {
-  claim result == @is_unread(part)
-
-  numbers = in_order(@edits)
-  prove every number, _ in @edits {
-    any j in 0..numbers.size { numbers[j] == number }
-  }
-
-  prove every j in 0..numbers.size { @edits.has(numbers[j]) }
-  var withdrawn = Set<Document>()  // Those whose newest edit so far is in the part.
-  for at, number in numbers {
-    invariant every document in withdrawn {
-      any i in 0..at {
-        part.has(numbers[i]) and @edits[numbers[i]].document == document and every j in 0..at {
-          numbers[j] <= numbers[i] or @edits[numbers[j]].document != document
-        }
-      }
-    }
-
-    invariant every i in 0..at {
-      not part.has(numbers[i]) or withdrawn.has(@edits[numbers[i]].document) or any j in 0..at {
-        numbers[j] > numbers[i] and @edits[numbers[j]].document == @edits[numbers[i]].document
-      }
-    }
-
-    invariant every j in 0..at {
-      part.has(numbers[j]) or every source in part { not @was_seen_by(source, numbers[j]) }
-    }
-
-    change = @edits[number]
-    if part.has(number) {
-      withdrawn.add(change.document)
-    } else if withdrawn.has_any(change.reads) {
-      prove every earlier, _ in @edits {
-        earlier >= number or any j in 0..at { numbers[j] == earlier }
-      }
-
-      prove any document in withdrawn { change.reads.has(document) }
-      prove any source in part { @was_seen_by(source, number) }
-      return false
-    } else {
-      withdrawn.swap_remove(change.document)
-    }
-  }
-
-  prove every document in withdrawn {
-    not @standing_reads.has(document) or any source in part { @was_seen_by_standing_read(source) }
-  }
-
-  not withdrawn.has_any(@standing_reads)
-}
-
 // Takes out the edits in `part`, and returns them. The standing reads stay.
 pub fn Work.remove(edit self, part: Set<Number>) -> Work {
   // Each edit goes to one side, unchanged.
@@ -284,7 +193,7 @@ pub fn Work.remove(edit self, part: Set<Number>) -> Work {
 
   claim is_within(result.locks, old @locks) and is_within(@locks, old @locks)
   claim result.has_no_spare_lock() and @has_no_spare_lock()
-  claim result.locks.is_compatible(@locks) == (old self).is_separable(part)
+  claim result.locks.is_compatible(@locks) == may_split_off(old self, part)
   claim result.standing_reads.is_empty() and identical(@standing_reads, old @standing_reads)
 
   chosen = Work.of(@edits.filter((number, _) => part.has(number)))

@@ -1,6 +1,8 @@
 import ./samples { edits_of }
 
-fn allows(sketches: [Str], part: [Number]) -> Bool { is_allowed(edits_of(sketches), Set.of(part)) }
+fn allows(sketches: [Str], part: [Number]) -> Bool {
+  can_commit(Work.of(edits_of(sketches)), Set.of(part))
+}
 
 test "an edit can't commit before the one whose text it read" {
   expect not allows(["isolation", "permit isolation"], [2])
