@@ -79,22 +79,10 @@ pub fn Store.text_seen_by(self, name: Str, document: Str) -> Text? {
 }
 
 // Returns the edits that the step commits.
+//
+// The claims have the same headings as in README.md, under "What's proved", and in the same order.
 pub fn Store.apply(edit self, step: Step) -> Edits {
-  // Every step that the rules allow is accepted, and no other.
-  claim succeeds == (old self).allows(step)
-
-  // A transaction opens, closes or changes hands only as the step says.
-  claim if succeeds {
-    every name: Name { @owner_of(name) == (old self).owner_after(step, name) }
-  }
-
-  // A step that's refused changes nothing.
-  claim if fails { identical(self, old self) }
-
-  // Nobody but its owner changes or ends a transaction.
-  claim every name, before in old @open {
-    before.owner == step.operator or identical(@open.get(name), before)
-  }
+  // Early commits
 
   // What's committed depends on nothing that's left in its transaction. For the other transactions,
   // see `transactions_are_independent`.
@@ -108,8 +96,21 @@ pub fn Store.apply(edit self, step: Step) -> Edits {
     }
   }
 
+  // Owners
+
+  // A transaction opens, closes or changes hands only as the step says.
+  claim if succeeds {
+    every name: Name { @owner_of(name) == (old self).owner_after(step, name) }
+  }
+
+  // Nobody but its owner changes or ends a transaction.
+  claim every name, before in old @open {
+    before.owner == step.operator or identical(@open.get(name), before)
+  }
+
   // An edit stays open until its own transaction commits it, drops it or aborts. It's unchanged,
-  // except that it gains a former owner just when it changes hands.
+  // except that it gains a former owner just when it changes hands. So a handover gives the new
+  // owner every edit that it doesn't commit.
   claim if succeeds {
     every name, before in old @open {
       every number, change in before.work.edits {
@@ -121,41 +122,17 @@ pub fn Store.apply(edit self, step: Step) -> Edits {
     }
   }
 
-  // It returns just the edits that the step commits, as they were. So none is open or discarded.
+  // An edit that's committed, dropped or aborted is no longer open, and only a write makes one.
   claim if succeeds {
-    every number: Number {
-      if commits(step.action, number) {
-        identical(result.get(number), (old @open)[step.transaction].work.edits.get(number))
-      } else {
-        not result.has(number)
-      }
+    every name, after in @open {
+      every number, _ in after.work.edits { (old self).may_hold_after(step, name, number) }
     }
   }
 
-  // Open work never shows in the documents: only a step that commits can change them.
-  claim step.action is :commit | :commit_part(_) | :hand_over(_, _)
-    or identical(@documents, old @documents)
+  // Locks
 
-  // A committed edit reaches its document, unless a newer edit to it is committed in the same step.
-  claim if succeeds and (old @open).get(step.transaction) is some(before) {
-    every number, change in before.work.edits {
-      if commits(step.action, number) {
-        @documents.get(change.document) == change.text or any later, other in before.work.edits {
-          later > number and commits(step.action, later) and other.document == change.document
-        }
-      }
-    }
-  }
-
-  // No other document changes.
-  claim every document: Document {
-    @documents.get(document) == (old @documents).get(document)
-      or any number, change in (old @open)[step.transaction].work.edits {
-        commits(step.action, number) and change.document == document
-      }
-  }
-
-  // No step of another transaction changes a document that my open work has read or written.
+  // No step of another transaction changes a document that my open work has read or written. The
+  // locks themselves are claimed under the types `Work` and `Store`.
   claim every name, before in old @open {
     every document: Document {
       if name != step.transaction and before.work.relies_on(document) {
@@ -164,42 +141,7 @@ pub fn Store.apply(edit self, step: Step) -> Edits {
     }
   }
 
-  // An edit that's committed, dropped or aborted is no longer open, and only a write makes one.
-  claim if succeeds {
-    every name, after in @open {
-      every number, _ in after.work.edits { (old self).may_hold_after(step, name, number) }
-    }
-  }
-
-  // A dropped edit's number is spent, and no later step opens or commits an edit with such a
-  // number.
-  claim if succeeds and step.action is :drop(part) {
-    every number in part { @is_spent(number) }
-  }
-
-  claim if succeeds {
-    every number: Number {
-      if (old self).is_spent(number) { @is_spent(number) and not result.has(number) }
-    }
-  }
-
-  // A drop frees every lock that the remaining work doesn't need.
-  claim if succeeds and step.action is :drop(_) { @open[step.transaction].work.has_no_spare_lock() }
-
-  // A drop never takes an edit from under a read, whether that stands or is an open edit's.
-  claim if succeeds and step.action is :drop(_) {
-    @open[step.transaction].work.keeps_what_it_saw_in((old @open)[step.transaction].work)
-  }
-
-  // A handover gives the new owner every edit that it doesn't commit.
-  claim if succeeds and step.action is :hand_over(to, committing) {
-    @open.get(step.transaction) is some(after)
-      and after.owner == to
-      and every number, change in (old @open)[step.transaction].work.edits {
-        committing.has(number)
-          or is_passed_on(change, step.operator, to, after.work.edits.get(number))
-      }
-  }
+  // Reads
 
   // A read stands until its transaction edits that document, releases or ends. So it lasts through
   // other edits, a partial commit, a handover, a split, a join and a drop. No other read stands.
@@ -223,6 +165,72 @@ pub fn Store.apply(edit self, step: Step) -> Edits {
         former_owners: [],
       }
   }
+
+  // Commits
+
+  // A committed edit reaches its document, unless a newer edit to it is committed in the same step.
+  claim if succeeds and (old @open).get(step.transaction) is some(before) {
+    every number, change in before.work.edits {
+      if commits(step.action, number) {
+        @documents.get(change.document) == change.text or any later, other in before.work.edits {
+          later > number and commits(step.action, later) and other.document == change.document
+        }
+      }
+    }
+  }
+
+  // No other document changes.
+  claim every document: Document {
+    @documents.get(document) == (old @documents).get(document)
+      or any number, change in (old @open)[step.transaction].work.edits {
+        commits(step.action, number) and change.document == document
+      }
+  }
+
+  // Open work never shows in the documents: only a step that commits can change them.
+  claim step.action is :commit | :commit_part(_) | :hand_over(_, _)
+    or identical(@documents, old @documents)
+
+  // It returns just the edits that the step commits, as they were. So none is open or discarded.
+  claim if succeeds {
+    every number: Number {
+      if commits(step.action, number) {
+        identical(result.get(number), (old @open)[step.transaction].work.edits.get(number))
+      } else {
+        not result.has(number)
+      }
+    }
+  }
+
+  // Drops
+
+  // A dropped edit's number is spent.
+  claim if succeeds and step.action is :drop(part) {
+    every number in part { @is_spent(number) }
+  }
+
+  // No step opens or commits an edit whose number is spent.
+  claim if succeeds {
+    every number: Number {
+      if (old self).is_spent(number) { @is_spent(number) and not result.has(number) }
+    }
+  }
+
+  // A drop frees every lock that the remaining work doesn't need.
+  claim if succeeds and step.action is :drop(_) { @open[step.transaction].work.has_no_spare_lock() }
+
+  // A drop never takes an edit from under a read, whether that stands or is an open edit's.
+  claim if succeeds and step.action is :drop(_) {
+    @open[step.transaction].work.keeps_what_it_saw_in((old @open)[step.transaction].work)
+  }
+
+  // Refusals
+
+  // Every step that the rules allow is accepted, and no other.
+  claim succeeds == (old self).allows(step)
+
+  // A step that's refused changes nothing.
+  claim if fails { identical(self, old self) }
 
   proof no_edit_disturbs_another(self)
   name = step.transaction
