@@ -45,7 +45,7 @@ test "locks last until they're released or aborted" with scenarios {
   })
 }
 
-test "every document that a command reads is locked, and goes with the next edit" with scenarios {
+test "every document that a command reads is locked, and later edits record it" with scenarios {
   with_day_shift(() => {
     _ = reply_to("--as bob begin fan")
     _ = reply_to("--as ann read pump log order tags")

@@ -4,40 +4,51 @@
 // Never make these files again with a later build, since that's the change that they're here to
 // catch. For a new kind of step, add another folder. Only new wording may change an .out file.
 //
-// The build of commit b257312 made old_stores/first/, by running day.txt and then evening.txt.
-// steps/ has only those steps. In checkpoint/, a filler transaction was begun and aborted between
-// the two until the log made a checkpoint. The .out files are what that build then printed.
-//
-// The build of commit 2ae0267 made old_stores/second/, by running morning.txt on first/steps/. So
-// its log has edits from before reads stood, and from after.
-//
-// The build of commit 09a6056 made old_stores/third/, by running before.txt and then after.txt on
-// first/checkpoint/. Between them, a filler transaction released until the record was filed.
-//
-// The build of commit 8c23f3d made old_stores/fourth/ in the same way, but on an empty store. It
-// has a drop on each side of its checkpoint.
-//
-// The build of commit fddbde5 made old_stores/fifth/ in that way too. In its checkpoint, each
-// transaction has its own copy of the timeline that it shares with others.
+// Each folder in old_stores/ is named for what it guards. Its .out files are what the build that
+// made it then printed.
 import server/scenarios { CommandResult, run_command, write_file }
 import ./main
 import ./plant { make_checkpoint }
 
-const only_steps = embed "old_stores/first/steps/"
-const with_checkpoint = embed "old_stores/first/checkpoint/"
-const old_sheet: Str = embed "old_stores/first/sheet.out"
-const old_list: Str = embed "old_stores/first/list.out"
-const night_shift: Str = embed "old_stores/first/night.txt"
-const night_replies: Str = embed "old_stores/first/night.out"
-const mixed_steps = embed "old_stores/second/steps/"
-const mixed_sheet: Str = embed "old_stores/second/sheet.out"
-const with_record = embed "old_stores/third/filed/"
-const record_looks: Str = embed "old_stores/third/look.txt"
-const record_replies: Str = embed "old_stores/third/look.out"
-const with_drops = embed "old_stores/fourth/dropped/"
-const drops_sheet: Str = embed "old_stores/fourth/sheet.out"
-const with_copied_timelines = embed "old_stores/fifth/tangled/"
-const tangled_sheet: Str = embed "old_stores/fifth/sheet.out"
+// Each edit here ended all the reads, and there was no record or count of steps. This catches a
+// build that gives those edits more reads, or gets their place on the record wrong.
+//
+// The build of commit b257312 ran day.txt and then evening.txt. In with_checkpoint/, a filler
+// transaction was begun and aborted between the two until the log made a checkpoint.
+const only_steps = embed "old_stores/before_standing_reads/only_steps/"
+const with_checkpoint = embed "old_stores/before_standing_reads/with_checkpoint/"
+const old_sheet: Str = embed "old_stores/before_standing_reads/sheet.out"
+const old_list: Str = embed "old_stores/before_standing_reads/list.out"
+const night_shift: Str = embed "old_stores/before_standing_reads/night.txt"
+const night_replies: Str = embed "old_stores/before_standing_reads/night.out"
+
+// This log has edits from before reads stood, and from after. It catches a build that replays both
+// by one rule.
+//
+// The build of commit 2ae0267 ran morning.txt on only_steps/.
+const mixed_steps = embed "old_stores/mixed_read_rules/store/"
+const mixed_sheet: Str = embed "old_stores/mixed_read_rules/sheet.out"
+
+// This catches a change in how the record's file is read.
+//
+// The build of commit 09a6056 ran before.txt and then after.txt on with_checkpoint/. Between them,
+// a filler transaction released until the record was filed.
+const with_record = embed "old_stores/filed_record/store/"
+const record_looks: Str = embed "old_stores/filed_record/look.txt"
+const record_replies: Str = embed "old_stores/filed_record/look.out"
+
+// This has a drop on each side of its checkpoint, to catch a dropped edit that comes back.
+//
+// The build of commit 8c23f3d made it in the same way, but on an empty store.
+const with_drops = embed "old_stores/dropped_edits/store/"
+const drops_sheet: Str = embed "old_stores/dropped_edits/sheet.out"
+
+// In this checkpoint, each transaction has its own copy of the events that it shares with others.
+// It catches an upgrade that loses, repeats or reorders them.
+//
+// The build of commit fddbde5 made it in that way too.
+const with_copied_timelines = embed "old_stores/copied_timelines/store/"
+const tangled_sheet: Str = embed "old_stores/copied_timelines/sheet.out"
 
 fn with_old_store(files: [(Str, [u8])], scene: fn()) {
   scenarios.run(main.main, autostart: false, () => {

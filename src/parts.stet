@@ -117,7 +117,7 @@ pub fn can_commit(work: Work, part: Set<Number>) -> Bool {
   true
 }
 
-// Neither side depends on the other, and the part has no edit to what was read for the next one.
+// Neither side depends on the other, and the part has no edit to a document with a standing read.
 pub spec fn may_split_off(work: Work, part: Set<Number>) -> Bool {
   every number, moved in work.edits {
     if part.has(number) {

@@ -20,7 +20,7 @@ pub type Action =
   | join(other: Name)
   | drop(part: Set<Number>)
   | abort
-  // A change that also ends every standing read. Only earlier builds made these.
+  // A change that also ends every standing read. Only builds from before reads stood made these.
   | old_write(document: Document, text: Text?)
 
 pub Action is Bytes { old_write as "write" }

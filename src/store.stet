@@ -242,7 +242,7 @@ pub fn Store.apply(edit self, step: Step) -> Edits {
     :change(document, text) => @write(name, document, text)
     :old_write(document, text) => {
       @write(name, document, text)
-      @open[name].work.use_up_reads()
+      @open[name].work.end_reads_for_old_write()
     }
     :commit => return @commit(name)
     :commit_part(part) => return @commit_part(name, part)

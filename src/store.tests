@@ -93,7 +93,7 @@ test "a split can't part edits of which either depends on the other" {
   expect store.act("ann", "pump", :split(Set.of([3]), "fan", "cy")) fails :already_open("fan")
 }
 
-test "a split can't take away what was read for the next edit" {
+test "a split can't take away an edit to a document with a standing read" {
   var store = day_shift()
   split: Action = :split(Set.of([3]), "seal", "cy")
   store.act("ann", "pump", :read(["order"]))

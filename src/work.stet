@@ -10,7 +10,7 @@ pub type Work {
   pub readonly standing_reads: Set<Document>,
   pub readonly locks: Locks,
 }
-  // No unfinished edit is ever unlocked, and nor is what was read for the next one.
+  // No unfinished edit is ever unlocked, and nor is a document with a standing read.
   claim every _, change in @edits { covers(@locks, change) }
   claim every document in @standing_reads { @locks.reads.has(document) }
 
@@ -150,8 +150,9 @@ pub fn Work.add(edit self, number: Number, author: Operator, document: Document,
   @standing_reads.swap_remove(document)
 }
 
-// Ends the standing reads, just after an edit has recorded them. So their locks are still needed.
-pub fn Work.use_up_reads(edit self) { @standing_reads = Set() }
+// This is only for replaying logs from before reads stood, in which each edit ended all the reads.
+// That edit has just recorded them, so their locks are still needed.
+pub fn Work.end_reads_for_old_write(edit self) { @standing_reads = Set() }
 
 // Notes on each edit that it has changed hands, unless it's given to its own owner.
 pub fn Work.pass_on(edit self, giver: Operator, receiver: Operator) {

@@ -1,4 +1,4 @@
-// Edit 1 writes the isolation, 2 writes the permit from it, and the rules are read for a third.
+// Edit 1 writes the isolation, 2 writes the permit from it, and a read of the rules stands.
 fn permit_work() -> Work {
   var work = Work()
   work.add(1, "ann", "isolation", "breaker open")
