@@ -110,6 +110,11 @@ pub fn can_commit(work: Work, part: Set<Number>) -> Bool {
     if part.has(number) {
       going_ahead.add(change)
     } else if going_ahead.blocks_edit(change) {
+      prove any j in at + 1..numbers.size {
+        part.has(numbers[j]) and clash(edits[numbers[j]], change)
+      }
+
+      prove not may_commit(work, part)
       return false
     }
   }
