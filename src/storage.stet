@@ -68,6 +68,8 @@ fn open_or_make(folder: Path) -> Storage {
 }
 
 fn recover(folder: Path) -> State {
+  claim if succeeds { step_log.read returned _ and step_count.check returned _ }
+
   state = step_log.read(folder)
   check_files_agree(folder, state)
   state
